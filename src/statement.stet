@@ -1,0 +1,134 @@
+// The history of a mixed account. A Statement accepts only entries that can be traced, so tracing
+// one never fails.
+import time
+import unicode
+import ./money { Amount, Money }
+
+// One line of the bank statement.
+pub data Entry { date: time.Date, kind: Kind, amount: Money }
+
+pub type Kind =
+  | client_deposit(client: Text)
+  | firm_deposit           // the firm's own money, which stays the firm's
+  | repayment              // the firm's money, paid in to make good what clients have lost
+  | withdrawal             // money that was spent, with nothing to follow it into
+  | purchase(asset: Text)  // a withdrawal that paid for an asset, or for part of one
+
+// Why an entry is refused.
+pub type Refusal =
+  | not_positive
+  | no_name
+  | out_of_order(previous: time.Date)
+  | overdrawn(balance: Amount)
+  | too_large
+
+pub Refusal is Shown {
+  fn text(self) -> Text {
+    match self {
+      :not_positive => "the amount has to be more than 0"
+      :no_name => "a client deposit has to name its client, and a purchase its asset"
+      :out_of_order(previous) => "the date is before that of the entry above, {previous}"
+      :overdrawn(balance) => "this takes out more than the {balance} that's in the account"
+      :too_large => "the deposits add up to more than {Money.units(Int.max_value())}"
+    }
+  }
+}
+
+// Owners are numbered. The firm comes first, and then the clients in the order of their first
+// deposits.
+pub const firm = 0
+
+// Where a withdrawal went. Assets are numbered from 0, in the order of their first purchases.
+pub type Destination = spent | asset(Size)
+
+// An entry as tracing sees it, with numbers in place of names.
+pub type Movement =
+  | deposit(owner: Size, amount: Amount)
+  | repayment(amount: Amount)
+  | withdrawal(to: Destination, amount: Amount)
+
+// Numbers the names in the order that they first appear, and keeps the first spelling of each.
+type Register { names: List<Text> = [], numbers: Map<Text, Size> = Map() }
+  claim every _, number in @numbers { number < @names.size }
+
+fn Register.number(edit self, name: Str) -> Size fails Refusal {
+  claim if succeeds { result < @names.size and @names.size >= old @names.size }
+  claim if fails { identical(self, old self) }
+
+  key = unicode.name_key(name)
+  if key.is_empty() { fail :no_name }
+  if @numbers.get(key) is some(known) { return known }
+
+  number = @names.size
+  @names.push(unicode.trim(name))
+  @numbers[key] = number
+  number
+}
+
+pub type Statement {
+  pub readonly movements: List<Movement> = [],
+  pub readonly balance: Amount = 0,
+  total_paid_in: Amount = 0,
+  last_date: time.Date? = none,
+  client_register: Register = Register {},
+  asset_register: Register = Register {},
+}
+  claim @balance == balance_after(@movements)
+
+// What a bank would say is left.
+pub spec fn balance_after(movements: [Movement]) -> Money {
+  movements.sum(movement => match movement {
+    :deposit(_, amount) | :repayment(amount) => amount
+    :withdrawal(_, amount) => -amount
+  })
+}
+
+// Returns the statement of an empty account. Enter an opening balance as its owners' deposits.
+pub fn Statement.new() -> Statement { Statement {} }
+
+// The clients' names. The client at position i is owner i + 1.
+pub fn Statement.clients(self) -> [Text] { @client_register.names }
+
+pub fn Statement.assets(self) -> [Text] { @asset_register.names }
+
+// Adds the next entry. Entries of the same day happened in the order that they're added.
+pub fn Statement.add(edit self, entry: Entry) fails Refusal {
+  claim if fails { identical(self, old self) }
+  claim if succeeds {
+    @balance == old @balance + if entry.kind.is_outgoing() { -entry.amount } else { entry.amount }
+  }
+
+  if entry.amount <= 0 { fail :not_positive }
+  amount: Amount = entry.amount
+  if @last_date is some(previous) and entry.date < previous { fail :out_of_order(previous) }
+
+  var balance = @balance, total_paid_in = @total_paid_in
+  if entry.kind.is_outgoing() {
+    if amount > balance { fail :overdrawn(balance) }
+    balance -= amount
+  } else {
+    // No sum that tracing makes is larger than this one.
+    total_paid_in = total_paid_in.checked_add(amount) else fail :too_large
+    balance += amount
+  }
+
+  movement: Movement = match entry.kind {
+    :client_deposit(client) => :deposit(@client_register.number(client) + 1, amount)
+    :firm_deposit => :deposit(firm, amount)
+    :repayment => :repayment(amount)
+    :withdrawal => :withdrawal(:spent, amount)
+    :purchase(asset) => :withdrawal(:asset(@asset_register.number(asset)), amount)
+  }
+
+  @movements.push(movement)
+  @balance = balance
+  @total_paid_in = total_paid_in
+  @last_date = entry.date
+}
+
+fn Kind.is_outgoing(self) -> Bool {
+  match self {
+    :client_deposit(_) | :firm_deposit | :repayment => false
+    :withdrawal | :purchase(_) => true
+  }
+}
