@@ -1,0 +1,45 @@
+// First in, first out (the rule in Clayton's Case): the oldest money leaves first.
+import ./ledger { Ledger }
+import ./money { Amount }
+import ./statement { Destination, Movement, firm }
+
+// What's left of one owner's payment into the account.
+type Lot { owner: Size, amount: Amount }
+
+pub fn follow(movements: [Movement], owner_count: Size, asset_count: Size) -> Ledger {
+  var books = Ledger.new(owner_count, asset_count), lots = Deque<Lot>()
+  for movement in movements {
+    match movement {
+      :deposit(owner, amount) => {
+        books.deposit(owner, amount)
+        lots.push_back(Lot { owner, amount })
+      }
+      :repayment(amount) => queue_repayment(edit lots, books.repay(amount))
+      :withdrawal(to, amount) => withdraw(edit books, edit lots, to, amount)
+    }
+  }
+
+  books
+}
+
+// Restored money is as young as the repayment. The clients queue in their order, and the firm last.
+fn queue_repayment(edit lots: Deque<Lot>, credits: [Amount]) {
+  for owner, amount in credits {
+    if owner != firm and amount > 0 { lots.push_back(Lot { owner, amount }) }
+  }
+
+  if credits[firm] > 0 { lots.push_back(Lot { owner: firm, amount: credits[firm] }) }
+}
+
+fn withdraw(edit books: Ledger, edit lots: Deque<Lot>, to: Destination, amount: Amount) {
+  var unpaid = amount
+  while unpaid > 0 {
+    oldest = lots.pop_front() else panic("a statement is never overdrawn")
+    taken = min(unpaid, oldest.amount)
+    books.charge(oldest.owner, to, taken)
+    unpaid -= taken
+    if taken < oldest.amount {
+      lots.push_front(Lot { ..oldest, amount: oldest.amount - taken })
+    }
+  }
+}

@@ -1,0 +1,14 @@
+import time
+import ./money { Money }
+import ./statement { Entry, Kind, Statement }
+
+pub fn entry(kind: Kind, amount: Money) -> Entry {
+  Entry { date: time.Date.of(2024, 3, 1) else panic("that's a date"), kind, amount }
+}
+
+// Makes a statement whose entries are all on one day.
+pub fn statement_of(entries: [(Kind, Money)]) -> Statement {
+  var history = Statement.new()
+  for (kind, amount) in entries { history.add(entry(kind, amount)) }
+  history
+}

@@ -1,0 +1,61 @@
+import ./helpers { statement_of }
+import ./money { Amount }
+import ./statement { Kind }
+
+const ann = Kind.client_deposit("Ann")
+const bo = Kind.client_deposit("Bo")
+const cy = Kind.client_deposit("Cy")
+
+fn Tracing.in_account(self) -> List<Amount> { @clients.map(share => share.in_account) }
+fn Tracing.spent(self) -> List<Amount> { @clients.map(share => share.spent) }
+fn Tracing.stakes(self) -> List<List<Amount>> { @clients.map(share => share.stakes) }
+
+// The firm buys a yacht before Cy pays in, and spends more afterward.
+fn yacht_case() -> Statement {
+  statement_of([(ann, 100), (bo, 300), (:purchase("Yacht"), 200), (cy, 200), (:withdrawal, 300)])
+}
+
+test "first in, first out leaves the account to the latest deposits" {
+  traced = follow(yacht_case(), :fifo)
+  expect traced.in_account() == [0, 0, 100]
+  expect traced.stakes() == [[100], [100], [0]]
+  expect traced.spent() == [0, 200, 100]
+}
+
+test "first in, first out gives the firm's money its turn like anyone's" {
+  history = statement_of([(ann, 100), (:firm_deposit, 100), (ann, 100), (:withdrawal, 150)])
+  traced = follow(history, :fifo)
+  expect traced.in_account() == [100] and traced.firm.in_account == 50
+}
+
+test "first in, first out queues a repayment as new money, with the firm's part last" {
+  history =
+    statement_of([(ann, 50), (bo, 50), (:withdrawal, 50), (:repayment, 80), (:withdrawal, 70)])
+  traced = follow(history, :fifo)
+  expect traced.in_account() == [30, 0] and traced.firm.in_account == 30
+}
+
+test "a firm's deposit restores client money only if it's marked as a repayment" {
+  method = each(Method.all)
+
+  unmarked = follow(statement_of([(ann, 100), (:withdrawal, 80), (:firm_deposit, 50)]), method)
+  expect unmarked.in_account() == [20] and unmarked.firm.in_account == 50
+
+  marked = follow(statement_of([(ann, 100), (:withdrawal, 80), (:repayment, 50)]), method)
+  expect marked.in_account() == [70] and marked.firm.in_account == 0
+}
+
+test "a repayment doesn't cover a loss that comes after it" {
+  history = statement_of([(ann, 100), (:withdrawal, 100), (:repayment, 300), (:withdrawal, 300)])
+  expect follow(history, each(Method.all)).spent() == [100]
+}
+
+test "an asset that's paid for in parts gathers the stakes of each" {
+  history = statement_of([(ann, 60), (:purchase("Flat"), 60), (bo, 40), (:purchase("flat"), 40)])
+  expect follow(history, each(Method.all)).stakes() == [[60], [40]]
+}
+
+test "an empty statement has nothing to share" {
+  traced = follow(Statement.new(), each(Method.all))
+  expect traced.clients.is_empty() and traced.firm.paid_in == 0
+}
