@@ -3,3 +3,16 @@ expect split(0.10, [1, 0, 2]) == [0.03, 0, 0.07]
 expect split(3, [1, 2]) == [1, 2]
 expect split(0, [0, 0]) == [0, 0]
 expect split(0, []).is_empty()
+
+test "equal holders take turns with the odd penny" {
+  var series = Series.new(3)
+  expect series.split(1, [5, 5, 5]) == [0.34, 0.33, 0.33]
+  expect series.split(1, [4.66, 4.67, 4.67]) == [0.33, 0.34, 0.33]
+  expect series.split(1, [4.33, 4.33, 4.34]) == [0.33, 0.33, 0.34]
+}
+
+test "the largest amounts don't overflow" {
+  most = Money.units(Int.max_value())
+  var series = Series.new(2)
+  expect series.split(most - 0.01, [most - 0.01, 0.01]) == [most - 0.02, 0.01]
+}

@@ -1,10 +1,12 @@
 // Works out whose money remains in a mixed account, and where the rest went. Start here.
 import ./fifo
 import ./ledger { Share }
+import ./rolling
 import ./statement { Statement, firm }
 
 pub table Method | title: Str {
   fifo           | "First in, first out"
+  rolling        | "Rolling"
 }
 
 // `clients` is in the order of the statement's `clients()`, and each share's `stakes` is in the
@@ -16,6 +18,7 @@ pub fn follow(history: Statement, method: Method) -> Tracing {
   asset_count = history.assets().size
   books = match method {
     :fifo => fifo.follow(history.movements, owner_count, asset_count)
+    :rolling => rolling.follow(history.movements, owner_count, asset_count)
   }
 
   Tracing { clients: copy books.shares[1..], firm: books.shares[firm] }

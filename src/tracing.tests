@@ -1,4 +1,4 @@
-import ./helpers { statement_of }
+import ./helpers { entry, statement_of }
 import ./money { Amount }
 import ./statement { Kind }
 
@@ -33,6 +33,29 @@ test "first in, first out queues a repayment as new money, with the firm's part 
     statement_of([(ann, 50), (bo, 50), (:withdrawal, 50), (:repayment, 80), (:withdrawal, 70)])
   traced = follow(history, :fifo)
   expect traced.in_account() == [30, 0] and traced.firm.in_account == 30
+}
+
+test "rolling reduces the owners who are present, and spares those who come later" {
+  traced = follow(yacht_case(), :rolling)
+  expect traced.in_account() == [12.50, 37.50, 50]
+  expect traced.stakes() == [[50], [150], [0]]
+  expect traced.spent() == [37.50, 112.50, 150]
+}
+
+test "rolling reduces the firm along with the clients" {
+  traced = follow(statement_of([(ann, 300), (:firm_deposit, 100), (:withdrawal, 200)]), :rolling)
+  expect traced.in_account() == [150] and traced.firm.in_account == 50
+}
+
+test "rolling leaves an emptied account to whoever pays in next, even on the same day" {
+  traced = follow(statement_of([(ann, 100), (:withdrawal, 100), (bo, 0.01)]), :rolling)
+  expect traced.in_account() == [0, 0.01]
+}
+
+test "rolling charges a thousand small withdrawals as it would one large one" {
+  var history = statement_of([(ann, 600), (bo, 300), (cy, 100)])
+  for _ in 0..1000 { history.add(entry(:withdrawal, 0.01)) }
+  expect follow(history, :rolling).spent() == [6, 3, 1]
 }
 
 test "a firm's deposit restores client money only if it's marked as a repayment" {
