@@ -1,11 +1,13 @@
 // Works out whose money remains in a mixed account, and where the rest went. Start here.
 import ./fifo
 import ./ledger { Share }
+import ./proportional
 import ./rolling
 import ./statement { Statement, firm }
 
 pub table Method | title: Str {
   fifo           | "First in, first out"
+  proportional   | "Proportional"
   rolling        | "Rolling"
 }
 
@@ -18,6 +20,7 @@ pub fn follow(history: Statement, method: Method) -> Tracing {
   asset_count = history.assets().size
   books = match method {
     :fifo => fifo.follow(history.movements, owner_count, asset_count)
+    :proportional => proportional.follow(history.movements, owner_count, asset_count)
     :rolling => rolling.follow(history.movements, owner_count, asset_count)
   }
 

@@ -35,6 +35,31 @@ test "first in, first out queues a repayment as new money, with the firm's part 
   expect traced.in_account() == [30, 0] and traced.firm.in_account == 30
 }
 
+test "proportional shares the remainder, the assets and the loss by deposits, whatever their dates" {
+  traced = follow(yacht_case(), :proportional)
+  expect traced.in_account() == [16.67, 50, 33.33]
+  expect traced.stakes() == [[33.33], [100], [66.67]]
+  expect traced.spent() == [50, 150, 100]
+}
+
+test "proportional shares with the firm's money that was there before the withdrawals" {
+  history = statement_of([(:firm_deposit, 100), (ann, 100), (bo, 200), (:withdrawal, 200)])
+  traced = follow(history, :proportional)
+  expect traced.in_account() == [50, 100] and traced.firm.in_account == 50
+}
+
+test "proportional doesn't let the firm's late deposit into the clients' remainder" {
+  history = statement_of([(ann, 100), (:withdrawal, 100), (:firm_deposit, 500), (bo, 100)])
+  traced = follow(history, :proportional)
+  expect traced.in_account() == [50, 50] and traced.firm.in_account == 500
+}
+
+test "proportional rounds many assets without giving anyone more than they paid in" {
+  var history = statement_of([(ann, 1), (bo, 1), (cy, 1)])
+  for asset in ["a", "b", "c"] { history.add(entry(:purchase(asset), 1)) }
+  expect follow(history, :proportional).clients.map(share => share.recovery()) == [1, 1, 1]
+}
+
 test "rolling reduces the owners who are present, and spares those who come later" {
   traced = follow(yacht_case(), :rolling)
   expect traced.in_account() == [12.50, 37.50, 50]
@@ -76,6 +101,12 @@ test "a repayment doesn't cover a loss that comes after it" {
 test "an asset that's paid for in parts gathers the stakes of each" {
   history = statement_of([(ann, 60), (:purchase("Flat"), 60), (bo, 40), (:purchase("flat"), 40)])
   expect follow(history, each(Method.all)).stakes() == [[60], [40]]
+}
+
+test "an account with no clients is all the firm's" {
+  history = statement_of([(:firm_deposit, 100), (:purchase("Car"), 30), (:repayment, 5)])
+  traced = follow(history, each(Method.all))
+  expect traced.firm.in_account == 75 and traced.firm.stakes == [30]
 }
 
 test "an empty statement has nothing to share" {
