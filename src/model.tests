@@ -1,0 +1,224 @@
+// Compares the methods with slow, plain models that share none of their code.
+import random
+import ./helpers { entry }
+import ./ledger { Share }
+import ./money { Money }
+import ./statement { Kind, Statement }
+import ./tracing { Method }
+
+// In the models, owner 0 is the firm. The places are the account, what's spent, and two assets.
+const owner_count = 4
+const place_count = 4
+const account = 0
+
+type Client = Int where 1 <= it < owner_count
+type Outside = Int where account < it < place_count
+type Pennies = Int where 1 <= it <= 5000
+type Action = client_pays(Client) | firm_pays | firm_repays | takes_to(Outside)
+data Step { action: Action, pennies: Pennies }
+
+// Cuts each withdrawal down to the balance, since a statement refuses an overdraft.
+fn affordable(steps: [Step]) -> List<Step> {
+  var kept = List<Step>(), balance = 0
+  for step in steps {
+    if step.action is not :takes_to(_) {
+      kept.push(step)
+      balance += step.pennies
+    } else if Pennies.of(min(step.pennies, balance)) is some(pennies) {
+      kept.push(Step { ..step, pennies })
+      balance -= pennies
+    }
+  }
+
+  kept
+}
+
+// Brings in every client and asset in order, so that the statement numbers them as the models do.
+const opening: List<Step> = [
+  Step { action: :client_pays(1), pennies: 2 },
+  Step { action: :takes_to(2), pennies: 1 },
+  Step { action: :takes_to(3), pennies: 1 },
+  Step { action: :client_pays(2), pennies: 1 },
+  Step { action: :client_pays(3), pennies: 1 },
+]
+
+// Returns the pennies that each owner has in each place.
+fn traced(steps: [Step], method: Method) -> List<List<Int>> {
+  var history = Statement.new()
+  for step in steps {
+    kind: Kind = match step.action {
+      :client_pays(client) => :client_deposit("client {client}")
+      :firm_pays => :firm_deposit
+      :firm_repays => :repayment
+      :takes_to(1) => :withdrawal
+      :takes_to(place) => :purchase("asset {place}")
+    }
+
+    history.add(entry(kind, Money.units(step.pennies)))
+  }
+
+  found = tracing.follow(history, method)
+  [places(found.firm)] + found.clients.map(places)
+}
+
+fn places(share: Share) -> List<Int> {
+  [share.in_account.units, share.spent.units] + share.stakes.map(stake => stake.units)
+}
+
+// Follows every single penny through a queue.
+fn fifo_model(steps: [Step]) -> List<List<Int>> {
+  var queue = Deque<Int>(), owned = List.filled(owner_count, List.filled(place_count, 0))
+  for step in steps {
+    var arriving = List.filled(owner_count, 0)
+    match step.action {
+      :client_pays(client) => arriving[client] = step.pennies
+      :firm_pays => arriving[0] = step.pennies
+      :firm_repays => arriving = repay_pennies(edit owned, step.pennies)
+      :takes_to(place) => for _ in 0..step.pennies {
+        owned[queue.pop_front() else panic("the step is affordable")][place] += 1
+      }
+    }
+
+    for owner in [1, 2, 3, 0] {
+      for _ in 0..arriving[owner] { queue.push_back(owner) }
+    }
+  }
+
+  for owner in queue { owned[owner][account] += 1 }
+  owned
+}
+
+// Hands a repayment out a penny at a time, to whoever is furthest short of their proportion.
+fn repay_pennies(edit owned: List<List<Int>>, pennies: Int) -> List<Int> {
+  var received = [pennies, 0, 0, 0]
+  for place in 1..place_count {
+    losses = owned[1..].map(client => client[place])
+    restored = min(received[0], losses.sum())
+    var short = losses.map(loss => loss * restored)
+    for _ in 0..restored {
+      neediest = short.find_min_by(gap => -gap) else panic("there are clients")
+      short[neediest] -= losses.sum()
+      owned[neediest + 1][place] -= 1
+      owned[0][place] += 1
+      received[neediest + 1] += 1
+      received[0] -= 1
+    }
+  }
+
+  copy received[..]
+}
+
+// Follows fractions of a penny, and never rounds.
+fn rolling_model(steps: [Step]) -> List<List<F64>> {
+  var owned = List.filled(owner_count, List.filled(place_count, 0.0))
+  for step in steps {
+    amount = F64(step.pennies)
+    match step.action {
+      :client_pays(client) => owned[client][account] += amount
+      :firm_pays => owned[0][account] += amount
+      :firm_repays => repay_fractions(edit owned, amount)
+      :takes_to(place) => {
+        fraction = amount / owned.sum(owner => owner[account])
+        for edit owner in owned {
+          owner[place] += owner[account] * fraction
+          owner[account] *= 1.0 - fraction
+        }
+      }
+    }
+  }
+
+  owned
+}
+
+fn repay_fractions(edit owned: List<List<F64>>, amount: F64) {
+  var left = amount
+  for place in 1..place_count {
+    lost = owned[1..].sum(client => client[place])
+    if lost <= 0.0 { continue }
+    restored = min(left, lost)
+    for client in 1..owner_count {
+      part = owned[client][place] * restored / lost
+      owned[client][place] -= part
+      owned[client][account] += part
+    }
+
+    owned[0][place] += restored
+    left -= restored
+  }
+
+  owned[0][account] += left
+}
+
+// Pools all that the clients have in each place, and shares it by their deposits.
+fn proportional_model(steps: [Step]) -> List<List<F64>> {
+  rolled = rolling_model(steps)
+  deposits = List.filled_by(owner_count, owner => {
+    steps.sum(step => if step.action is :client_pays(client) and client == owner {
+      step.pennies
+    } else {
+      0
+    })
+  })
+
+  var owned = copy rolled
+  for place in 0..place_count {
+    pooled = rolled[1..].sum(client => client[place])
+    for client in 1..owner_count {
+      owned[client][place] = pooled * F64(deposits[client]) / F64(deposits.sum())
+    }
+  }
+
+  owned
+}
+
+// Returns the largest difference in a place, in pennies.
+fn gap(found: [List<Int>], exact: [List<F64>], place: Int) -> F64 {
+  var largest = 0.0
+  for owner, row in found {
+    largest = max(largest, (F64(row[place]) - exact[owner][place]).abs())
+  }
+
+  largest
+}
+
+test "first in, first out matches a queue of pennies" (drawn: List<Step>) {
+  steps = affordable(opening + drawn)
+  expect traced(steps, :fifo) == fifo_model(steps)
+}
+
+// Each withdrawal or repayment may round by a penny, and the proportional method rounds twice more.
+test "rolling and proportional match their exact fractions" (drawn: List<Step>) {
+  steps = affordable(opening + drawn)
+  roundings = F64(steps.count(step => step.action is :takes_to(_) | :firm_repays))
+  for place in 0..place_count {
+    expect gap(traced(steps, :rolling), rolling_model(steps), place) < roundings
+    expect gap(traced(steps, :proportional), proportional_model(steps), place) < roundings + 2.0
+  }
+}
+
+test "rounding doesn't build up in the account over 20,000 entries" {
+  var rng = random.new(each(1, 2, 3)), steps = copy opening
+  for _ in 0..20_000 {
+    step = match rng.below(100) {
+      0 => Step { action: :firm_pays, pennies: 1 + rng.below(5000) }
+      1..=3 => Step { action: :client_pays(1 + rng.below(3)), pennies: 1 + rng.below(5000) }
+      else => Step { action: :takes_to(1 + rng.below(3)), pennies: 1 + rng.below(5) }
+    }
+
+    steps.push(step)
+  }
+
+  steps = affordable(steps)
+  expect gap(traced(steps, :rolling), rolling_model(steps), account) < 2.0
+  expect gap(traced(steps, :proportional), proportional_model(steps), account) < 2.0
+}
+
+test "a last deposit of the firm's own changes nothing for any client" (
+  drawn: List<Step>,
+  pennies: Pennies,
+  method: Method,
+) {
+  steps = affordable(opening + drawn)
+  later = steps + [Step { action: :firm_pays, pennies }]
+  expect traced(later, method)[1..] == traced(steps, method)[1..]
+}
