@@ -1,0 +1,80 @@
+const header = "date,kind,amount,name\n"
+
+fn complaint(text: Str) -> Text {
+  _ = parse(text) catch e { return e.text() }
+  "accepted"
+}
+
+test "every kind of entry is read" {
+  history = parse("""
+    date,kind,amount,name
+    2024-01-05,client deposit,"1,000.50","Lee, Ann"
+    2024-01-05,firm deposit,20,
+    2024-02-01,purchase,300,Yacht
+    2024-02-02,withdrawal,0.5,
+    2024-03-01,repayment,7,
+    """)
+
+  expect history.clients() == ["Lee, Ann"] and history.assets() == ["Yacht"]
+  expect history.movements == [
+    :deposit(1, 1000.50),
+    :deposit(statement.firm, 20),
+    :withdrawal(:asset(0), 300),
+    :withdrawal(:spent, 0.50),
+    :repayment(7),
+  ]
+}
+
+test "a spreadsheet's export is read, with its columns in any order" {
+  text =
+    "\u{feff}Name,Note, Amount ,Kind,Date\r\n,,,,\r\nAnn,rent, 5 ,Client Deposit,2024-01-05\r\n"
+  expect parse(text).movements == [:deposit(1, 5)]
+}
+
+test "a bad header is refused" {
+  expect complaint("") == "line 1: the header has no column named date"
+  expect complaint("date,kind,amount\n") == "line 1: the header has no column named name"
+  expect parse("date,Date,kind,amount,name\n") fails BadLine {
+    problem: :not_csv(:duplicate_column),
+    ..,
+  }
+}
+
+test "a bad entry is refused with its line" {
+  start = header + "2024-01-05,client deposit,100,Ann\n\n"
+  expect complaint(start + "2024-02-30,withdrawal,1,")
+    == "line 4: expected a date such as 2024-03-31"
+  expect parse(start + "2024-01-06,deposit,1,Bo") fails BadLine { line: 4, problem: :bad_kind }
+  expect parse(start + "2024-01-06,repayment,1,Ann") fails BadLine { line: 4, problem: :stray_name }
+  expect parse(start + "2024-01-06,withdrawal,1,000,") fails BadLine {
+    line: 4,
+    problem: :not_csv(:wrong_cell_count),
+  }
+
+  expect complaint(start + "2024-01-06,withdrawal,-5,")
+    == "line 4: the amount has to be more than 0"
+  expect complaint(start + "2024-01-06,withdrawal,101,")
+    == "line 4: this takes out more than the 100.00 that's in the account"
+  expect complaint(start + "2024-01-04,withdrawal,1,")
+    == "line 4: the date is before that of the entry above, 2024-01-05"
+}
+
+test "an amount that could be misread is refused" {
+  written = each(
+    "",
+    "12,50",
+    "0,500",
+    "1,23,456",
+    "60.000",
+    "1.005",
+    "1.2E+11",
+    "£5",
+    "92233720368547758.08",
+  )
+  expect parse_amount(written) is none
+}
+
+test "any amount reads back, with or without commas" (amount: Money) {
+  expect parse_amount(amount.text()) == amount
+  expect parse_amount(amount.text().with_commas()) == amount
+}
