@@ -42,29 +42,71 @@ pub fn Series.new(holder_count: Size) -> Series { Series { drifts: List.filled(h
 
 pub fn Series.split(edit self, amount: Amount, holdings: [Amount]) -> List<Amount> {
   require amount <= holdings.sum(), holdings.size == @drifts.size
+  claim is_split(result, amount, holdings)
 
   if amount == 0 { return List.filled(holdings.size, 0) }
 
   whole = holdings.sum().units
-  var parts = List<Amount>(), rounded_down = List<Size>(), odd_pennies = amount.units
+  var parts = List<Amount>(), inexact = List<Size>(), odd_pennies = amount.units
   for holder, holding in holdings {
-    exact = i128(amount.units) * holding.units
-    part = Int(exact / whole)
-    remainder = exact - i128(part) * whole
+    invariant parts.size == holder and @drifts.size == holdings.size
+    invariant odd_pennies == amount.units - parts.sum(part => part.units)
+    invariant every i in 0..holder {
+      parts[i] <= holdings[i]
+        and is_proportional(parts[i].units, amount.units, holdings[i].units, whole)
+    }
+
+    invariant every i in inexact {
+      i < holder
+        and parts[i] < holdings[i]
+        and is_proportional(parts[i].units + 1, amount.units, holdings[i].units, whole)
+    }
+
+    invariant inexact.all_distinct(i => i)
+
+    (part, remainder) = divide(amount.units, holding.units, whole)
     parts.push(Money.units(part))
     odd_pennies -= part
-    if remainder > 0 { rounded_down.push(holder) }
+    if remainder > 0 { inexact.push(holder) }
 
     // An earlier drift shrinks along with the holding that it's part of.
     earlier = i128(@drifts[holder]) * (whole - amount.units)
-    @drifts[holder] = Int((earlier + remainder * penny) / whole)
+    @drifts[holder] = Int((earlier + i128(remainder) * penny) / whole)
   }
 
-  rounded_down.sort_by_int(holder => -@drifts[holder])
-  for holder in rounded_down[..odd_pennies] {
-    parts[holder] += 0.01
-    @drifts[holder] -= penny
-  }
-
+  inexact.sort_by_int(holder => -@drifts[holder])
+  chosen = inexact[..odd_pennies]
+  round_up(edit parts, chosen)
+  for holder in chosen { @drifts[holder] -= penny }
   parts
+}
+
+// Returns the quotient and the remainder of `amount * weight / whole`.
+fn divide(amount: Int, weight: Int, whole: Int) -> (Int, Int) {
+  require 0 < amount <= whole, weight >= 0
+  claim 0 <= result.0 <= weight and is_proportional(result.0, amount, weight, whole)
+  claim if result.1 > 0 {
+    result.0 < weight and is_proportional(result.0 + 1, amount, weight, whole)
+  }
+
+  exact = i128(amount) * weight
+  quotient = exact / whole
+  (Int(quotient), Int(exact - quotient * whole))
+}
+
+fn round_up(edit parts: List<Amount>, chosen: [Size]) {
+  proved require chosen.all_distinct(i => i)
+  claim parts.size == old parts.size
+  claim parts.sum(part => part.units) == (old parts).sum(part => part.units) + chosen.size
+  claim every i in 0..parts.size { parts[i].units == (old parts)[i].units + Int(chosen.has(i)) }
+
+  for at, holder in chosen {
+    invariant parts.size == old parts.size
+    invariant parts.sum(part => part.units) == (old parts).sum(part => part.units) + at
+    invariant every i in 0..parts.size {
+      parts[i].units == (old parts)[i].units + Int(chosen[..at].has(i))
+    }
+
+    parts[holder] += 0.01
+  }
 }
