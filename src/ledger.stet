@@ -24,15 +24,41 @@ pub fn Share.recovery(self) -> Money {
   @in_account + @in_assets()
 }
 
+// `gone_to` for claims, with 0 for an asset that the statement doesn't have.
+pub spec fn Share.at(self, destination: Destination) -> Money {
+  match destination {
+    :spent => @spent
+    :asset(asset) => if asset < @stakes.size { @stakes[asset] } else { 0 }
+  }
+}
+
 pub fn Share.gone_to(self, destination: Destination) -> Amount {
+  claim result == @at(destination)
+
   match destination {
     :spent => @spent
     :asset(asset) => @stakes[asset]
   }
 }
 
+pub spec fn Share.has_moved(self, before: Share, destination: Destination, amount: Money) -> Bool {
+  @paid_in == before.paid_in
+    and @stakes.size == before.stakes.size
+    and @in_account == before.in_account - amount
+    and every to: Destination {
+      @at(to) == before.at(to) + if to == destination { amount } else { 0 }
+    }
+}
+
+fn Share.pay_in(edit self, amount: Amount) {
+  @paid_in += amount
+  @in_account += amount
+}
+
 // Moves money from the account to a destination, or back if the amount is negative.
 fn Share.move_out(edit self, destination: Destination, amount: Money) {
+  claim @has_moved(old self, destination, amount)
+
   @in_account -= amount
   match destination {
     :spent => @spent += amount
@@ -42,11 +68,50 @@ fn Share.move_out(edit self, destination: Destination, amount: Money) {
 
 // Has a share for each owner, by their numbers in the statement.
 pub type Ledger { pub readonly shares: List<Share>, pub readonly asset_count: Size }
+  claim every share in @shares { share.stakes.size == @asset_count }
+
+pub spec fn Ledger.balance(self) -> Money { @shares.sum(share => share.in_account) }
+
+pub spec fn Ledger.total_at(self, to: Destination) -> Money { @shares.sum(share => share.at(to)) }
+
+// The totals show a withdrawal of this amount, and nobody has paid in or gained anything.
+pub spec fn Ledger.has_paid_out(
+  self,
+  before: Ledger,
+  destination: Destination,
+  amount: Money,
+) -> Bool {
+  @shares.size == before.shares.size
+    and @asset_count == before.asset_count
+    and @balance() == before.balance() - amount
+    and (every to: Destination {
+      @total_at(to) == before.total_at(to) + if to == destination { amount } else { 0 }
+    })
+    and every owner in 0..@shares.size {
+      @shares[owner].paid_in == before.shares[owner].paid_in
+        and @shares[owner].in_account <= before.shares[owner].in_account
+    }
+}
+
+// The totals show that this amount has come in, and that nothing has left.
+pub spec fn Ledger.has_taken_in(self, before: Ledger, amount: Money) -> Bool {
+  @shares.size == before.shares.size
+    and @asset_count == before.asset_count
+    and @balance() == before.balance() + amount
+    and every to: Destination { @total_at(to) == before.total_at(to) }
+}
 
 pub fn Ledger.new(owner_count: Size, asset_count: Size) -> Ledger {
+  claim result.shares.size == owner_count and result.asset_count == asset_count
+  claim every share in result.shares { share.paid_in == 0 and share.in_account == 0 }
+  claim result.balance() == 0 and every to: Destination { result.total_at(to) == 0 }
+
   empty = Share { stakes: List.filled(asset_count, 0) }
   Ledger { shares: List.filled(owner_count, empty), asset_count }
 }
+
+// What each owner has in the account.
+pub fn Ledger.holdings(self) -> List<Amount> { @shares.map(share => share.in_account) }
 
 // Everywhere that money can have gone: what was spent first, and then the assets, oldest first.
 pub fn Ledger.destinations(self) -> List<Destination> {
@@ -54,40 +119,91 @@ pub fn Ledger.destinations(self) -> List<Destination> {
 }
 
 pub fn Ledger.deposit(edit self, owner: Size, amount: Amount) {
-  @shares[owner].paid_in += amount
-  @shares[owner].in_account += amount
+  claim @has_taken_in(old self, amount)
+  claim @shares[owner].paid_in == old @shares[owner].paid_in + amount
+  claim @shares[owner].in_account == old @shares[owner].in_account + amount
+  claim every to: Destination { @shares[owner].at(to) == (old self).shares[owner].at(to) }
+
+  // A deposit, even the firm's, restores nothing to anyone else.
+  claim every other in 0..@shares.size {
+    other == owner or @shares[other] == (old self).shares[other]
+  }
+
+  @shares[owner].pay_in(amount)
 }
 
 // Charges an owner for their part of a withdrawal.
 pub fn Ledger.charge(edit self, owner: Size, to: Destination, amount: Amount) {
   require amount <= @shares[owner].in_account
+  claim @has_paid_out(old self, to, amount)
+  claim @shares[owner].has_moved((old self).shares[owner], to, amount)
+  claim every other in 0..@shares.size {
+    other == owner or @shares[other] == (old self).shares[other]
+  }
 
   @shares[owner].move_out(to, amount)
 }
 
-// Takes in a repayment, and returns how much of it each owner now holds.
+// Takes in a repayment, and returns how much of it went to each owner.
 //
 // It makes good the clients' spent money first, since nothing else can, and then their stakes in
 // the assets. The firm takes over each loss or stake that it pays for, so that no client recovers
 // the same money twice. What the clients don't need stays the firm's.
 pub fn Ledger.repay(edit self, amount: Amount) -> List<Amount> {
-  var credits = List<Amount>.filled(@shares.size, 0)
+  claim @has_taken_in(old self, amount) and @has_favored_clients(old self)
+  claim @shares[firm].in_account >= old @shares[firm].in_account
+
+  spec before = self
+  held = @holdings()
   @deposit(firm, amount)
-  credits[firm] = amount
+  var unused = amount
+  for to in @destinations() {
+    invariant @has_taken_in(before, amount) and @has_favored_clients(before)
+    invariant @shares[firm].in_account == before.shares[firm].in_account + unused
 
-  for destination in @destinations() {
-    if credits[firm] == 0 { break }
-
-    var losses = @shares.map(share => share.gone_to(destination))
-    losses[firm] = 0
-    restored = min(credits[firm], losses.sum())
-    @charge(firm, destination, restored)
-    credits[firm] -= restored
-    for owner, part in pro_rata.split(restored, losses) {
-      @shares[owner].move_out(destination, -part)
-      credits[owner] += part
-    }
+    if unused == 0 { break }
+    unused -= @make_good(to, unused)
   }
 
-  credits
+  List.filled_by(held.size, owner => @shares[owner].in_account - held[owner])
+}
+
+// No client has paid in more, or has lost anything more from the account.
+pub spec fn Ledger.has_favored_clients(self, before: Ledger) -> Bool {
+  @shares.size == before.shares.size and every client in 1..@shares.size {
+    @shares[client].paid_in == before.shares[client].paid_in
+      and @shares[client].in_account >= before.shares[client].in_account
+      and every to: Destination { @shares[client].at(to) <= before.shares[client].at(to) }
+  }
+}
+
+// Uses up to `limit` of the firm's money to restore what the clients have lost to one destination,
+// in proportion to their losses. Returns how much it used.
+fn Ledger.make_good(edit self, to: Destination, limit: Amount) -> Amount {
+  claim result <= limit
+  claim @has_taken_in(old self, 0) and @has_favored_clients(old self)
+  claim @shares[firm].in_account == old @shares[firm].in_account - result
+
+  spec before = self
+  losses = @shares[1..].map(share => share.gone_to(to))
+  restored = min(limit, losses.sum())
+  parts = pro_rata.split(restored, losses)
+  for at, part in parts {
+    invariant @has_taken_in(before, 0) and @has_favored_clients(before)
+    invariant @shares[firm].in_account == before.shares[firm].in_account - parts[..at].sum()
+
+    @restore(at + 1, to, part)
+  }
+
+  restored
+}
+
+// The firm's money in the account changes places with the client's at the destination.
+fn Ledger.restore(edit self, client: Size, to: Destination, amount: Amount) {
+  require client != firm
+  claim @has_taken_in(old self, 0) and @has_favored_clients(old self)
+  claim @shares[firm].in_account == old @shares[firm].in_account - amount
+
+  @shares[firm].move_out(to, amount)
+  @shares[client].move_out(to, -amount)
 }

@@ -19,6 +19,5 @@ pub fn follow(movements: [Movement], owner_count: Size, asset_count: Size) -> Le
 }
 
 pub fn withdraw(edit books: Ledger, edit series: Series, to: Destination, amount: Amount) {
-  holdings = books.shares.map(share => share.in_account)
-  for owner, part in series.split(amount, holdings) { books.charge(owner, to, part) }
+  for owner, part in series.split(amount, books.holdings()) { books.charge(owner, to, part) }
 }
