@@ -1,14 +1,22 @@
 // First in, first out (the rule in Clayton's Case): the oldest money leaves first.
 import ./ledger { Ledger }
 import ./money { Amount }
+import ./rules { accounts_for }
 import ./statement { Destination, Movement, firm }
 
 // What's left of one owner's payment into the account.
 type Lot { owner: Size, amount: Amount }
 
 pub fn follow(movements: [Movement], owner_count: Size, asset_count: Size) -> Ledger {
+  require owner_count > 0
+  claim result.shares.size == owner_count and result.asset_count == asset_count
+  claim accounts_for(result, movements)
+
   var books = Ledger.new(owner_count, asset_count), lots = Deque<Lot>()
-  for movement in movements {
+  for at, movement in movements {
+    invariant books.shares.size == owner_count and books.asset_count == asset_count
+    invariant accounts_for(books, movements[..at])
+
     match movement {
       :deposit(owner, amount) => {
         books.deposit(owner, amount)
@@ -32,8 +40,13 @@ fn queue_repayment(edit lots: Deque<Lot>, credits: [Amount]) {
 }
 
 fn withdraw(edit books: Ledger, edit lots: Deque<Lot>, to: Destination, amount: Amount) {
+  claim books.has_paid_out(old books, to, amount)
+
+  spec before = books
   var unpaid = amount
   while unpaid > 0 {
+    invariant books.has_paid_out(before, to, amount - unpaid)
+
     oldest = lots.pop_front() else panic("a statement is never overdrawn")
     taken = min(unpaid, oldest.amount)
     books.charge(oldest.owner, to, taken)

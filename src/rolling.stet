@@ -2,12 +2,22 @@
 // hold.
 import ./ledger { Ledger }
 import ./money { Amount }
-import ./pro_rata { Series }
+import ./pro_rata { Series, is_proportional }
+import ./rules { accounts_for, spares_later_deposits }
 import ./statement { Destination, Movement }
 
 pub fn follow(movements: [Movement], owner_count: Size, asset_count: Size) -> Ledger {
+  require owner_count > 0
+  claim result.shares.size == owner_count and result.asset_count == asset_count
+  claim accounts_for(result, movements)
+  claim spares_later_deposits(result, movements)
+
   var books = Ledger.new(owner_count, asset_count), series = Series.new(owner_count)
-  for movement in movements {
+  for at, movement in movements {
+    invariant books.shares.size == owner_count and books.asset_count == asset_count
+    invariant accounts_for(books, movements[..at])
+    invariant spares_later_deposits(books, movements[..at])
+
     match movement {
       :deposit(owner, amount) => books.deposit(owner, amount)
       :repayment(amount) => _ = books.repay(amount)
@@ -19,5 +29,23 @@ pub fn follow(movements: [Movement], owner_count: Size, asset_count: Size) -> Le
 }
 
 pub fn withdraw(edit books: Ledger, edit series: Series, to: Destination, amount: Amount) {
-  for owner, part in series.split(amount, books.holdings()) { books.charge(owner, to, part) }
+  spec before = old books
+
+  claim books.has_paid_out(before, to, amount)
+  claim every owner in 0..books.shares.size {
+    held = before.shares[owner].in_account
+    charged = held - books.shares[owner].in_account
+    books.shares[owner].has_moved(before.shares[owner], to, charged)
+      and charged <= amount
+      and is_proportional(charged.units, amount.units, held.units, before.balance().units)
+  }
+
+  parts = series.split(amount, books.holdings())
+  for owner, part in parts {
+    invariant books.has_paid_out(before, to, parts[..owner].sum())
+    invariant every i in 0..owner { books.shares[i].has_moved(before.shares[i], to, parts[i]) }
+    invariant every i in owner..parts.size { books.shares[i] == before.shares[i] }
+
+    books.charge(owner, to, part)
+  }
 }

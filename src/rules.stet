@@ -1,0 +1,76 @@
+// What a tracing has to say about a statement, worked out from the movements alone. Only claims use
+// this module.
+import ./ledger { Ledger }
+import ./money { Money }
+import ./statement { Destination, Movement, balance_after, firm }
+
+pub spec fn deposited(movements: [Movement], owner: Int) -> Money {
+  movements.sum(movement => match movement {
+    :deposit(payer, amount) if payer == owner => amount
+    else => 0
+  })
+}
+
+pub spec fn withdrawn(movements: [Movement], destination: Destination) -> Money {
+  movements.sum(movement => match movement {
+    :withdrawal(to, amount) if to == destination => amount
+    else => 0
+  })
+}
+
+// The most that the clients together can have in the account (the lowest intermediate balance). It
+// falls with the balance, and only their own deposits and the firm's repayments raise it again.
+pub spec fn client_ceiling(movements: [Movement]) -> Money {
+  last = movements.last() else return 0
+  before = client_ceiling(movements[..movements.size - 1])
+  match last {
+    :deposit(owner, amount) => if owner == firm { before } else { before + amount }
+    :repayment(amount) => before + amount
+    :withdrawal(_, _) => min(before, balance_after(movements))
+  }
+}
+
+// What every method has to keep.
+pub spec fn accounts_for(books: Ledger, movements: [Movement]) -> Bool {
+  books.shares.size > 0
+    and books.balance() == balance_after(movements)
+    and books.balance() - books.shares[firm].in_account <= client_ceiling(movements)
+    and (every to: Destination { books.total_at(to) == withdrawn(movements, to) })
+    and every client in 1..books.shares.size {
+      books.shares[client].paid_in == deposited(movements, client)
+    }
+}
+
+// The least that a client can have in the account, which is what's left if they alone pay for
+// every withdrawal that's made while they have money there.
+pub spec fn untouched(movements: [Movement], client: Int) -> Money {
+  last = movements.last() else return 0
+  before = untouched(movements[..movements.size - 1], client)
+  match last {
+    :deposit(owner, amount) => if owner == client { before + amount } else { before }
+    :repayment(_) => before
+    :withdrawal(_, amount) => max(before - amount, 0)
+  }
+}
+
+// The most that a client can have been charged for a destination. Each withdrawal to it can reach
+// only what they had deposited by then.
+pub spec fn exposure(movements: [Movement], client: Int, destination: Destination) -> Money {
+  last = movements.last() else return 0
+  earlier = movements[..movements.size - 1]
+  reach: Money = match last {
+    :withdrawal(to, amount) if to == destination => min(amount, deposited(earlier, client))
+    else => 0
+  }
+
+  exposure(earlier, client, destination) + reach
+}
+
+// No client is charged for a withdrawal that was made before their deposit.
+pub spec fn spares_later_deposits(books: Ledger, movements: [Movement]) -> Bool {
+  every client in 1..books.shares.size {
+    books.shares[client].in_account >= untouched(movements, client) and every to: Destination {
+      books.shares[client].at(to) <= exposure(movements, client, to)
+    }
+  }
+}
