@@ -113,8 +113,18 @@ pub fn Ledger.new(owner_count: Size, asset_count: Size) -> Ledger {
 // What each owner has in the account.
 pub fn Ledger.holdings(self) -> List<Amount> { @shares.map(share => share.in_account) }
 
+// A destination's place in `destinations`.
+pub spec fn position(destination: Destination) -> Int {
+  match destination {
+    :spent => 0
+    :asset(asset) => asset + 1
+  }
+}
+
 // Everywhere that money can have gone: what was spent first, and then the assets, oldest first.
 pub fn Ledger.destinations(self) -> List<Destination> {
+  claim result.size == @asset_count + 1 and every i, to in result { position(to) == i }
+
   List.filled_by(@asset_count + 1, i => if i == 0 { :spent } else { :asset(i - 1) })
 }
 

@@ -3,56 +3,164 @@
 //
 // The firm can't simply join them, or its late deposits would restore client money. So the clients
 // are first traced as one body, which bears each withdrawal with the firm by what each then holds.
-import ./ledger { Ledger, Share }
-import ./money { Amount }
+import ./ledger { Ledger, Share, position }
+import ./money { Amount, Money }
 import ./pro_rata { Series }
 import ./rolling
-import ./statement { Movement, firm }
+import ./rules { accounts_for, client_ceiling, deposited, shares_by_deposits, withdrawn }
+import ./statement { Destination, Movement, balance_after, firm }
 
 // The owner that stands for all the clients together.
 const body = 1
 
 pub fn follow(movements: [Movement], owner_count: Size, asset_count: Size) -> Ledger {
-  pooled = rolling.follow(movements.map(pool), owner_count: 2, asset_count)
-  var books = Ledger.new(owner_count, asset_count)
-  share_out(edit books, pooled.shares[body], client_deposits(movements, owner_count))
+  require owner_count > 0
+  claim result.shares.size == owner_count and result.asset_count == asset_count
+  claim accounts_for(result, movements)
+  claim shares_by_deposits(result)
+
+  (pooled_movements, deposits) = pool(movements, owner_count)
+  pooled = rolling.follow(pooled_movements, owner_count: 2, asset_count)
+  var books = share_out(pooled.shares[body], deposits)
   add_firm(edit books, pooled.shares[firm])
+  prove books.shares[1..].sum(share => share.in_account.units)
+    == pooled.shares[body].in_account.units
+  prove books.shares[1..].map(share => share.paid_in) == deposits[1..]
+  prove books.shares[1..].sum(share => share.paid_in.units)
+    == deposits.sum(deposit => deposit.units)
   books
 }
 
-fn pool(movement: Movement) -> Movement {
-  if movement is :deposit(owner, amount) and owner != firm {
-    :deposit(body, amount)
-  } else {
-    movement
+// Returns the movements with the body in place of every client, and what each owner put into the
+// body, which is 0 for the firm.
+fn pool(movements: [Movement], owner_count: Size) -> (List<Movement>, List<Amount>) {
+  require owner_count > 0
+  claim result.1.size == owner_count and is_pooled(result.0, result.1, movements)
+
+  var pooled = List<Movement>(), deposits = List<Amount>.filled(owner_count, 0)
+  for at, movement in movements {
+    invariant deposits.size == owner_count and is_pooled(pooled, deposits, movements[..at])
+
+    if movement is :deposit(owner, amount) and owner != firm {
+      pooled.push(:deposit(body, amount))
+      deposits[owner] += amount
+    } else {
+      pooled.push(movement)
+    }
   }
+
+  (pooled, deposits)
 }
 
-// Returns what each owner deposited, with 0 for the firm.
-fn client_deposits(movements: [Movement], owner_count: Size) -> List<Amount> {
-  var deposits = List<Amount>.filled(owner_count, 0)
-  for movement in movements {
-    if movement is :deposit(owner, amount) and owner != firm { deposits[owner] += amount }
-  }
-
-  deposits
+spec fn is_pooled(pooled: [Movement], deposits: [Amount], movements: [Movement]) -> Bool {
+  deposits.size > 0
+    and deposits[firm] == 0
+    and deposits.sum() == deposited(pooled, body)
+    and (every client in 1..deposits.size { deposits[client] == deposited(movements, client) })
+    and balance_after(pooled) == balance_after(movements)
+    and client_ceiling(pooled) == client_ceiling(movements)
+    and every to: Destination { withdrawn(pooled, to) == withdrawn(movements, to) }
 }
 
 // Divides the body's share among the clients. The remainder is split first, and the rest of each
 // client's money is then charged to the destinations, so that rounding leaves no penny over.
-fn share_out(edit books: Ledger, whole: Share, deposits: [Amount]) {
-  remainders = pro_rata.split(whole.in_account, deposits)
-  for owner, deposit in deposits { books.deposit(owner, deposit - remainders[owner]) }
+fn share_out(whole: Share, deposits: [Amount]) -> Ledger {
+  proved require deposits.sum() == whole.paid_in
+  claim result.shares.size == deposits.size and result.asset_count == whole.stakes.size
+  claim result.balance() == whole.in_account
+  claim every to: Destination { result.total_at(to) == whole.at(to) }
+  claim every owner, share in result.shares { share.paid_in == deposits[owner] }
+  claim pro_rata.is_split(result.holdings(), whole.in_account, deposits)
 
-  var series = Series.new(deposits.size)
-  for to in books.destinations() {
-    rolling.withdraw(edit books, edit series, to, whole.gone_to(to))
+  remainders = pro_rata.split(whole.in_account, deposits)
+  losses = List<Amount>.filled_by(deposits.size, owner => deposits[owner] - remainders[owner])
+
+  var books = Ledger.new(deposits.size, whole.stakes.size)
+  deposit_each(edit books, losses)
+  withdraw_all(edit books, whole)
+  deposit_each(edit books, remainders)
+  books
+}
+
+fn deposit_each(edit books: Ledger, amounts: [Amount]) {
+  proved require amounts.size == books.shares.size
+  spec before = old books
+
+  claim books.has_taken_in(before, amounts.sum())
+  claim every owner, amount in amounts {
+    has_paid(books.shares[owner], before.shares[owner], amount)
   }
 
-  for owner, remainder in remainders { books.deposit(owner, remainder) }
+  for owner, amount in amounts {
+    invariant books.has_taken_in(before, amounts[..owner].sum())
+    invariant every i in 0..owner { has_paid(books.shares[i], before.shares[i], amounts[i]) }
+    invariant every i in owner..amounts.size { books.shares[i] == before.shares[i] }
+
+    books.deposit(owner, amount)
+  }
+}
+
+spec fn has_paid(share: Share, before: Share, amount: Amount) -> Bool {
+  share.paid_in == before.paid_in + amount and share.in_account == before.in_account + amount
+}
+
+// Charges the owners, in proportion, for all that left the account from this share.
+fn withdraw_all(edit books: Ledger, share: Share) {
+  proved require books.asset_count == share.stakes.size
+  spec before = old books
+
+  claim books.shares.size == before.shares.size and books.asset_count == before.asset_count
+  claim books.balance() == before.balance() - (share.paid_in - share.in_account)
+  claim every to: Destination { books.total_at(to) == before.total_at(to) + share.at(to) }
+  claim every i in 0..books.shares.size { books.shares[i].paid_in == before.shares[i].paid_in }
+
+  var series = Series.new(books.shares.size)
+  for done, destination in books.destinations() {
+    invariant books.shares.size == before.shares.size and books.asset_count == before.asset_count
+    invariant books.balance() == before.balance() - gone_before(share, done)
+    invariant every to: Destination {
+      books.total_at(to) == before.total_at(to) + if position(to) < done { share.at(to) } else { 0 }
+    }
+
+    invariant every i in 0..books.shares.size {
+      books.shares[i].paid_in == before.shares[i].paid_in
+    }
+
+    rolling.withdraw(edit books, edit series, destination, share.gone_to(destination))
+  }
+}
+
+// How much of the share went to the first `count` destinations.
+spec fn gone_before(share: Share, count: Int) -> Money {
+  if 1 <= count <= share.stakes.size + 1 {
+    share.spent + share.stakes[..count - 1].sum()
+  } else {
+    0
+  }
 }
 
 fn add_firm(edit books: Ledger, share: Share) {
+  proved require books.asset_count == share.stakes.size
+  spec before = old books
+
+  claim books.shares.size == before.shares.size and books.asset_count == before.asset_count
+  claim books.balance() == before.balance() + share.in_account
+  claim every to: Destination { books.total_at(to) == before.total_at(to) + share.at(to) }
+  claim books.shares[firm].in_account == before.shares[firm].in_account + share.in_account
+  claim every client in 1..books.shares.size { books.shares[client] == before.shares[client] }
+
   books.deposit(firm, share.paid_in)
-  for to in books.destinations() { books.charge(firm, to, share.gone_to(to)) }
+  for done, destination in books.destinations() {
+    invariant books.shares.size == before.shares.size and books.asset_count == before.asset_count
+    invariant books.balance() == before.balance() + share.paid_in - gone_before(share, done)
+    invariant every to: Destination {
+      books.total_at(to) == before.total_at(to) + if position(to) < done { share.at(to) } else { 0 }
+    }
+
+    invariant books.shares[firm].in_account
+      == before.shares[firm].in_account + share.paid_in - gone_before(share, done)
+    invariant every client in 1..books.shares.size { books.shares[client] == before.shares[client] }
+
+    books.charge(firm, destination, share.gone_to(destination))
+  }
 }

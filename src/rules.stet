@@ -2,6 +2,7 @@
 // this module.
 import ./ledger { Ledger }
 import ./money { Money }
+import ./pro_rata { is_proportional }
 import ./statement { Destination, Movement, balance_after, firm }
 
 pub spec fn deposited(movements: [Movement], owner: Int) -> Money {
@@ -72,5 +73,16 @@ pub spec fn spares_later_deposits(books: Ledger, movements: [Movement]) -> Bool 
     books.shares[client].in_account >= untouched(movements, client) and every to: Destination {
       books.shares[client].at(to) <= exposure(movements, client, to)
     }
+  }
+}
+
+// The clients share what they have left in the account in proportion to what they paid in.
+pub spec fn shares_by_deposits(books: Ledger) -> Bool {
+  if books.shares.size == 0 { return true }
+  clients = books.shares[1..]
+  remainder = clients.sum(share => share.in_account.units)
+  paid_in = clients.sum(share => share.paid_in.units)
+  every share in clients {
+    is_proportional(share.in_account.units, remainder, share.paid_in.units, paid_in)
   }
 }
