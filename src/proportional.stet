@@ -17,7 +17,7 @@ pub fn follow(movements: [Movement], owner_count: Size, asset_count: Size) -> Le
   require owner_count > 0
   claim result.shares.size == owner_count and result.asset_count == asset_count
   claim accounts_for(result, movements)
-  claim shares_by_deposits(result)
+  claim shares_by_deposits(result.shares[1..])
 
   (pooled_movements, deposits) = pool(movements, owner_count)
   pooled = rolling.follow(pooled_movements, owner_count: 2, asset_count)

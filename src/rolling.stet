@@ -10,13 +10,13 @@ pub fn follow(movements: [Movement], owner_count: Size, asset_count: Size) -> Le
   require owner_count > 0
   claim result.shares.size == owner_count and result.asset_count == asset_count
   claim accounts_for(result, movements)
-  claim spares_later_deposits(result, movements)
+  claim spares_later_deposits(result.shares[1..], movements)
 
   var books = Ledger.new(owner_count, asset_count), series = Series.new(owner_count)
   for at, movement in movements {
     invariant books.shares.size == owner_count and books.asset_count == asset_count
     invariant accounts_for(books, movements[..at])
-    invariant spares_later_deposits(books, movements[..at])
+    invariant spares_later_deposits(books.shares[1..], movements[..at])
 
     match movement {
       :deposit(owner, amount) => books.deposit(owner, amount)

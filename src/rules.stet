@@ -1,6 +1,6 @@
 // What a tracing has to say about a statement, worked out from the movements alone. Only claims use
 // this module.
-import ./ledger { Ledger }
+import ./ledger { Ledger, Share }
 import ./money { Money }
 import ./pro_rata { is_proportional }
 import ./statement { Destination, Movement, balance_after, firm }
@@ -68,18 +68,15 @@ pub spec fn exposure(movements: [Movement], client: Int, destination: Destinatio
 }
 
 // No client is charged for a withdrawal that was made before their deposit.
-pub spec fn spares_later_deposits(books: Ledger, movements: [Movement]) -> Bool {
-  every client in 1..books.shares.size {
-    books.shares[client].in_account >= untouched(movements, client) and every to: Destination {
-      books.shares[client].at(to) <= exposure(movements, client, to)
-    }
+pub spec fn spares_later_deposits(clients: [Share], movements: [Movement]) -> Bool {
+  every at, share in clients {
+    share.in_account >= untouched(movements, at + 1)
+      and every to: Destination { share.at(to) <= exposure(movements, at + 1, to) }
   }
 }
 
 // The clients share what they have left in the account in proportion to what they paid in.
-pub spec fn shares_by_deposits(books: Ledger) -> Bool {
-  if books.shares.size == 0 { return true }
-  clients = books.shares[1..]
+pub spec fn shares_by_deposits(clients: [Share]) -> Bool {
   remainder = clients.sum(share => share.in_account.units)
   paid_in = clients.sum(share => share.paid_in.units)
   every share in clients {

@@ -98,6 +98,12 @@ pub fn Statement.add(edit self, entry: Entry) fails Refusal {
     @balance == old @balance + if entry.kind.is_outgoing() { -entry.amount } else { entry.amount }
   }
 
+  claim if succeeds {
+    @movements.size == old @movements.size + 1
+      and @movements[..@movements.size - 1] == old @movements
+      and stands_for(@movements[@movements.size - 1], entry)
+  }
+
   if entry.amount <= 0 { fail :not_positive }
   amount: Amount = entry.amount
   if @last_date is some(previous) and entry.date < previous { fail :out_of_order(previous) }
@@ -124,6 +130,19 @@ pub fn Statement.add(edit self, entry: Entry) fails Refusal {
   @balance = balance
   @total_paid_in = total_paid_in
   @last_date = entry.date
+}
+
+// The movement has the entry's amount and kind, so the firm's money is never taken for a client's,
+// or for a repayment.
+spec fn stands_for(movement: Movement, entry: Entry) -> Bool {
+  match (entry.kind, movement) {
+    (:client_deposit(_), :deposit(owner, amount)) => owner != firm and amount == entry.amount
+    (:firm_deposit, :deposit(owner, amount)) => owner == firm and amount == entry.amount
+    (:repayment, :repayment(amount)) => amount == entry.amount
+    (:withdrawal, :withdrawal(:spent, amount)) => amount == entry.amount
+    (:purchase(_), :withdrawal(:asset(_), amount)) => amount == entry.amount
+    else => false
+  }
 }
 
 fn Kind.is_outgoing(self) -> Bool {

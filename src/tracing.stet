@@ -3,6 +3,7 @@ import ./fifo
 import ./ledger { Share }
 import ./proportional
 import ./rolling
+import ./rules { client_ceiling, deposited, shares_by_deposits, spares_later_deposits, withdrawn }
 import ./statement { Statement, firm }
 
 pub table Method | title: Str {
@@ -16,6 +17,27 @@ pub table Method | title: Str {
 pub data Tracing { clients: List<Share>, firm: Share }
 
 pub fn follow(history: Statement, method: Method) -> Tracing {
+  spec clients_hold = result.clients.sum(share => share.in_account)
+
+  // The shares add up exactly to what remains.
+  claim clients_hold + result.firm.in_account == history.balance
+
+  // Each client's share accounts for all that they paid in.
+  claim result.clients.size == history.clients().size
+  claim every at, share in result.clients { share.paid_in == deposited(history.movements, at + 1) }
+
+  // The stakes in each asset add up to its cost.
+  claim every asset in 0..history.assets().size {
+    result.clients.sum(share => share.at(:asset(asset))) + result.firm.at(:asset(asset))
+      == withdrawn(history.movements, :asset(asset))
+  }
+
+  // The firm's own deposits never lift the clients above the account's lowest balance.
+  claim clients_hold <= client_ceiling(history.movements)
+
+  claim if method is :rolling { spares_later_deposits(result.clients, history.movements) }
+  claim if method is :proportional { shares_by_deposits(result.clients) }
+
   owner_count = history.clients().size + 1
   asset_count = history.assets().size
   books = match method {
