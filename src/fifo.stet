@@ -14,7 +14,6 @@ pub fn follow(movements: [Movement], owner_count: Size, asset_count: Size) -> Le
 
   var books = Ledger.new(owner_count, asset_count), lots = Deque<Lot>()
   for at, movement in movements {
-    invariant books.shares.size == owner_count and books.asset_count == asset_count
     invariant accounts_for(books, movements[..at])
 
     match movement {

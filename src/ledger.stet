@@ -163,14 +163,10 @@ pub fn Ledger.repay(edit self, amount: Amount) -> List<Amount> {
   claim @has_taken_in(old self, amount) and @has_favored_clients(old self)
   claim @shares[firm].in_account >= old @shares[firm].in_account
 
-  spec before = self
   held = @holdings()
   @deposit(firm, amount)
   var unused = amount
   for to in @destinations() {
-    invariant @has_taken_in(before, amount) and @has_favored_clients(before)
-    invariant @shares[firm].in_account == before.shares[firm].in_account + unused
-
     if unused == 0 { break }
     unused -= @make_good(to, unused)
   }
@@ -199,7 +195,6 @@ fn Ledger.make_good(edit self, to: Destination, limit: Amount) -> Amount {
   restored = min(limit, losses.sum())
   parts = pro_rata.split(restored, losses)
   for at, part in parts {
-    invariant @has_taken_in(before, 0) and @has_favored_clients(before)
     invariant @shares[firm].in_account == before.shares[firm].in_account - parts[..at].sum()
 
     @restore(at + 1, to, part)

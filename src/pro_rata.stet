@@ -100,13 +100,5 @@ fn round_up(edit parts: List<Amount>, chosen: [Size]) {
   claim parts.sum(part => part.units) == (old parts).sum(part => part.units) + chosen.size
   claim every i in 0..parts.size { parts[i].units == (old parts)[i].units + Int(chosen.has(i)) }
 
-  for at, holder in chosen {
-    invariant parts.size == old parts.size
-    invariant parts.sum(part => part.units) == (old parts).sum(part => part.units) + at
-    invariant every i in 0..parts.size {
-      parts[i].units == (old parts)[i].units + Int(chosen[..at].has(i))
-    }
-
-    parts[holder] += 0.01
-  }
+  for holder in chosen { parts[holder] += 0.01 }
 }

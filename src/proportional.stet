@@ -116,14 +116,9 @@ fn withdraw_all(edit books: Ledger, share: Share) {
 
   var series = Series.new(books.shares.size)
   for done, destination in books.destinations() {
-    invariant books.shares.size == before.shares.size and books.asset_count == before.asset_count
     invariant books.balance() == before.balance() - gone_before(share, done)
     invariant every to: Destination {
       books.total_at(to) == before.total_at(to) + if position(to) < done { share.at(to) } else { 0 }
-    }
-
-    invariant every i in 0..books.shares.size {
-      books.shares[i].paid_in == before.shares[i].paid_in
     }
 
     rolling.withdraw(edit books, edit series, destination, share.gone_to(destination))
@@ -151,7 +146,6 @@ fn add_firm(edit books: Ledger, share: Share) {
 
   books.deposit(firm, share.paid_in)
   for done, destination in books.destinations() {
-    invariant books.shares.size == before.shares.size and books.asset_count == before.asset_count
     invariant books.balance() == before.balance() + share.paid_in - gone_before(share, done)
     invariant every to: Destination {
       books.total_at(to) == before.total_at(to) + if position(to) < done { share.at(to) } else { 0 }
@@ -159,7 +153,6 @@ fn add_firm(edit books: Ledger, share: Share) {
 
     invariant books.shares[firm].in_account
       == before.shares[firm].in_account + share.paid_in - gone_before(share, done)
-    invariant every client in 1..books.shares.size { books.shares[client] == before.shares[client] }
 
     books.charge(firm, destination, share.gone_to(destination))
   }
