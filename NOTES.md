@@ -26,3 +26,23 @@
 5. The firm's deposits restore client money only when they're marked as repayments.
 6. Under the rolling method, a withdrawal takes from each owner their proportion of it, to within a
    penny.
+
+## Other rules
+
+- A repayment makes good the clients' spent money first, in proportion to what each has lost. Then
+  it buys out their stakes in the assets at cost, oldest asset first. What's left is the firm's.
+- The firm takes over each loss or stake that it repays, so its row in the report shows them.
+- A repayment covers only losses that came before it, and restored money can be lost again.
+- Under first in, first out, restored money is as young as its repayment. It queues by the order of
+  the clients' first deposits, with the firm's part last.
+- Under the proportional method, a client shares in an asset that was bought before their deposit.
+- Every share is a whole number of pennies. In one split, such as a repayment's, the odd pennies go
+  to the largest remainders. Over a run of withdrawals, they're charged to the owners whom rounding
+  has favored most so far. A tie goes to the firm, and then to the client who first deposited.
+- Names that differ only in case, or in the spaces around them, are the same client or asset. The
+  first spelling is the one that's shown.
+- Dates can't go backward, and entries of the same day count in the order that they're listed.
+- A name on a firm deposit, a repayment or a withdrawal is refused, since it wouldn't be followed.
+- An amount has at most two decimal places, and may have commas between its thousands. All the
+  deposits together can't exceed 92,233,720,368,547,758.07.
+- The first bad line stops the command, which names the line and prints no report.
