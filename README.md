@@ -53,7 +53,7 @@ the firm, with `paid_in`, `in_account`, `spent`, `stakes` and `recovery()`.
 
 ## What's proved, and what's only tested
 
-These are proved of every result that `tracing.follow` returns:
+These are proved for every statement that the library traces:
 
 - Under every method, the owners' shares of the account add up exactly to its balance.
 - Each client's deposits are exactly their money in the account, in assets and spent, none of which
@@ -61,8 +61,8 @@ These are proved of every result that `tracing.follow` returns:
 - The stakes in an asset add up exactly to what it cost.
 - The firm's unmarked deposits never lift the clients' total in the account above its lowest balance
   plus what they've since deposited or been repaid.
-- The rolling method never charges a client for a withdrawal made before their deposit, and each
-  withdrawal takes from each owner their proportion of it, to within a penny.
+- The rolling method never charges a client for a withdrawal made before their deposit. Its step
+  for a withdrawal takes from each owner their proportion of it, to within a penny.
 - The proportional method divides the clients' part of the account by their deposits, to within a
   penny.
 
