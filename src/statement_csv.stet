@@ -98,9 +98,9 @@ fn parse_amount(written: Str) -> Money? {
   plain = written.replace(",", "")
   if plain.bytes.any(byte => byte.is_letter()) { return none }
   amount = Money.units(try decimal.read_entered(plain, 2))
-  if written != plain and written.cut('.').0 != amount.text().with_commas().cut('.').0 {
-    return none
-  }
+  if written == plain { return amount }
 
+  (whole, fraction) = written.cut('.')
+  if whole != amount.text().with_commas().cut('.').0 or (fraction else "").has(',') { return none }
   amount
 }

@@ -65,6 +65,9 @@ test "an amount that could be misread is refused" {
     "12,50",
     "0,500",
     "1,23,456",
+    "1.2,3",
+    "1,234.5,0",
+    "1,234.,",
     "60.000",
     "1.005",
     "1.2E+11",
@@ -77,4 +80,33 @@ test "an amount that could be misread is refused" {
 test "any amount reads back, with or without commas" (amount: Money) {
   expect parse_amount(amount.text()) == amount
   expect parse_amount(amount.text().with_commas()) == amount
+}
+
+// Reads digits, commas and points one at a time, straight from the rule in NOTES.md.
+fn pennies_by_hand(written: Str) -> Int? {
+  (whole, after_point) = written.cut('.')
+  fraction = after_point else ""
+  if fraction.size > 2 or not fraction.bytes.all(byte => byte.is_digit()) { return none }
+  if whole.is_empty() and fraction.is_empty() { return none }
+
+  is_grouped = whole.has(',')
+  if is_grouped and whole[0] is '0' | ',' { return none }
+
+  var pennies = 0
+  for at, byte in whole.bytes {
+    if (byte == ',') != (is_grouped and (whole.size - at) % 4 == 0) { return none }
+    if byte.to_digit(10) is some(digit) { pennies = pennies * 10 + digit }
+  }
+
+  pennies * 100 + try fraction.pad_end(2, '0').to_int()
+}
+
+test "every short text of digits, commas and points is read as the rule says" {
+  var texts: List<Text> = [""]
+  for _ in 0..8 {
+    texts = texts.flat_map(text => ["0", "7", ",", "."].map(symbol => text + symbol))
+    for written in texts {
+      expect parse_amount(written).map(amount => amount.units) == pennies_by_hand(written)
+    }
+  }
 }
