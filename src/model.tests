@@ -1,85 +1,45 @@
 // Compares the methods with slow, plain models that share none of their code.
 import random
-import ./helpers { entry }
-import ./ledger { Share }
-import ./money { Money }
-import ./statement { Kind, Statement }
+import ./generated { Pennies, Step, account, affordable, owner_count, place_count, traced }
 import ./tracing { Method }
 
-// In the models, owner 0 is the firm. The places are the account, what's spent, and two assets.
-const owner_count = 4
-const place_count = 4
-const account = 0
-
-type Client = Int where 1 <= it < owner_count
-type Outside = Int where account < it < place_count
-type Pennies = Int where 1 <= it <= 5000
-type Action = client_pays(Client) | firm_pays | firm_repays | takes_to(Outside)
-data Step { action: Action, pennies: Pennies }
-
-// Cuts each withdrawal down to the balance, since a statement refuses an overdraft.
-fn affordable(steps: [Step]) -> List<Step> {
-  var kept = List<Step>(), balance = 0
+// The clients, in the order of their first deposits.
+fn clients_of(steps: [Step]) -> List<Int> {
+  var clients = List<Int>()
   for step in steps {
-    if step.action is not :takes_to(_) {
-      kept.push(step)
-      balance += step.pennies
-    } else if Pennies.of(min(step.pennies, balance)) is some(pennies) {
-      kept.push(Step { ..step, pennies })
-      balance -= pennies
-    }
+    if step.action is :client_pays(client) { clients.push_unique(client) }
   }
 
-  kept
+  clients
 }
 
-// Brings in every client and asset in order, so that the statement numbers them as the models do.
-const opening: List<Step> = [
-  Step { action: :client_pays(1), pennies: 2 },
-  Step { action: :takes_to(2), pennies: 1 },
-  Step { action: :takes_to(3), pennies: 1 },
-  Step { action: :client_pays(2), pennies: 1 },
-  Step { action: :client_pays(3), pennies: 1 },
-]
-
-// Returns the pennies that each owner has in each place.
-fn traced(steps: [Step], method: Method) -> List<List<Int>> {
-  var history = Statement.new()
+// What's spent, and then the assets in the order of their first purchases.
+fn destinations_of(steps: [Step]) -> List<Int> {
+  var places: List<Int> = [1]
   for step in steps {
-    kind: Kind = match step.action {
-      :client_pays(client) => :client_deposit("client {client}")
-      :firm_pays => :firm_deposit
-      :firm_repays => :repayment
-      :takes_to(1) => :withdrawal
-      :takes_to(place) => :purchase("asset {place}")
-    }
-
-    history.add(entry(kind, Money.units(step.pennies)))
+    if step.action is :takes_to(place) { places.push_unique(place) }
   }
 
-  found = tracing.follow(history, method)
-  [places(found.firm)] + found.clients.map(places)
-}
-
-fn places(share: Share) -> List<Int> {
-  [share.in_account.units, share.spent.units] + share.stakes.map(stake => stake.units)
+  places
 }
 
 // Follows every single penny through a queue.
 fn fifo_model(steps: [Step]) -> List<List<Int>> {
+  clients = clients_of(steps)
+  destinations = destinations_of(steps)
   var queue = Deque<Int>(), owned = List.filled(owner_count, List.filled(place_count, 0))
   for step in steps {
     var arriving = List.filled(owner_count, 0)
     match step.action {
       :client_pays(client) => arriving[client] = step.pennies
       :firm_pays => arriving[0] = step.pennies
-      :firm_repays => arriving = repay_pennies(edit owned, step.pennies)
+      :firm_repays => arriving = repay_pennies(edit owned, step.pennies, clients, destinations)
       :takes_to(place) => for _ in 0..step.pennies {
         owned[queue.pop_front() else panic("the step is affordable")][place] += 1
       }
     }
 
-    for owner in [1, 2, 3, 0] {
+    for owner in clients + [0] {
       for _ in 0..arriving[owner] { queue.push_back(owner) }
     }
   }
@@ -89,34 +49,41 @@ fn fifo_model(steps: [Step]) -> List<List<Int>> {
 }
 
 // Hands a repayment out a penny at a time, to whoever is furthest short of their proportion.
-fn repay_pennies(edit owned: List<List<Int>>, pennies: Int) -> List<Int> {
-  var received = [pennies, 0, 0, 0]
-  for place in 1..place_count {
-    losses = owned[1..].map(client => client[place])
+fn repay_pennies(
+  edit owned: List<List<Int>>,
+  pennies: Int,
+  clients: [Int],
+  destinations: [Int],
+) -> List<Int> {
+  var received = List.filled(owner_count, 0)
+  received[0] = pennies
+  for place in destinations {
+    losses = clients.map(client => owned[client][place])
     restored = min(received[0], losses.sum())
     var short = losses.map(loss => loss * restored)
     for _ in 0..restored {
       neediest = short.find_min_by(gap => -gap) else panic("there are clients")
       short[neediest] -= losses.sum()
-      owned[neediest + 1][place] -= 1
+      owned[clients[neediest]][place] -= 1
       owned[0][place] += 1
-      received[neediest + 1] += 1
+      received[clients[neediest]] += 1
       received[0] -= 1
     }
   }
 
-  copy received[..]
+  received
 }
 
 // Follows fractions of a penny, and never rounds.
 fn rolling_model(steps: [Step]) -> List<List<F64>> {
+  destinations = destinations_of(steps)
   var owned = List.filled(owner_count, List.filled(place_count, 0.0))
   for step in steps {
     amount = F64(step.pennies)
     match step.action {
       :client_pays(client) => owned[client][account] += amount
       :firm_pays => owned[0][account] += amount
-      :firm_repays => repay_fractions(edit owned, amount)
+      :firm_repays => repay_fractions(edit owned, amount, destinations)
       :takes_to(place) => {
         fraction = amount / owned.sum(owner => owner[account])
         for edit owner in owned {
@@ -130,9 +97,9 @@ fn rolling_model(steps: [Step]) -> List<List<F64>> {
   owned
 }
 
-fn repay_fractions(edit owned: List<List<F64>>, amount: F64) {
+fn repay_fractions(edit owned: List<List<F64>>, amount: F64, destinations: [Int]) {
   var left = amount
-  for place in 1..place_count {
+  for place in destinations {
     lost = owned[1..].sum(client => client[place])
     if lost <= 0.0 { continue }
     restored = min(left, lost)
@@ -160,6 +127,8 @@ fn proportional_model(steps: [Step]) -> List<List<F64>> {
     })
   })
 
+  if deposits.sum() == 0 { return rolled }
+
   var owned = copy rolled
   for place in 0..place_count {
     pooled = rolled[1..].sum(client => client[place])
@@ -182,14 +151,14 @@ fn gap(found: [List<Int>], exact: [List<F64>], place: Int) -> F64 {
 }
 
 test "first in, first out matches a queue of pennies" (drawn: List<Step>) {
-  steps = affordable(opening + drawn)
+  steps = affordable(drawn)
   expect traced(steps, :fifo) == fifo_model(steps)
 }
 
 // Each withdrawal or repayment may round by a penny, and the proportional method rounds twice more.
 test "rolling and proportional match their exact fractions" (drawn: List<Step>) {
-  steps = affordable(opening + drawn)
-  roundings = F64(steps.count(step => step.action is :takes_to(_) | :firm_repays))
+  steps = affordable(drawn)
+  roundings = F64(max(1, steps.count(step => step.action is :takes_to(_) | :firm_repays)))
   for place in 0..place_count {
     expect gap(traced(steps, :rolling), rolling_model(steps), place) < roundings
     expect gap(traced(steps, :proportional), proportional_model(steps), place) < roundings + 2.0
@@ -197,7 +166,7 @@ test "rolling and proportional match their exact fractions" (drawn: List<Step>) 
 }
 
 test "rounding doesn't build up in the account over 20,000 entries" {
-  var rng = random.new(each(1, 2, 3)), steps = copy opening
+  var rng = random.new(each(1, 2, 3)), steps = List<Step>()
   for _ in 0..20_000 {
     step = match rng.below(100) {
       0 => Step { action: :firm_pays, pennies: 1 + rng.below(5000) }
@@ -218,7 +187,7 @@ test "a last deposit of the firm's own changes nothing for any client" (
   pennies: Pennies,
   method: Method,
 ) {
-  steps = affordable(opening + drawn)
+  steps = affordable(drawn)
   later = steps + [Step { action: :firm_pays, pennies }]
   expect traced(later, method)[1..] == traced(steps, method)[1..]
 }
