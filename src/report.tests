@@ -1,0 +1,124 @@
+import ./generated { Step, affordable, history_of }
+import ./helpers { statement_of }
+
+// The report's lines, each split into its cells.
+fn rows_of(report: Str) -> List<List<Text>> {
+  report.lines().map(line => {
+    var cells = List<Text>()
+    for cell in line.split_text("  ") {
+      if not cell.is_blank() { cells.push(cell.trim()) }
+    }
+
+    cells
+  })
+}
+
+test "the firm's part of an asset counts toward its cost" {
+  history = statement_of([
+    (:firm_deposit, 100),
+    (:client_deposit("Ann"), 300),
+    (:purchase("Flat"), 200),
+    (:client_deposit("Bo"), 200),
+    (:purchase("Car"), 300),
+  ])
+
+  printed = render(history)
+  expect printed.contains("""
+    Flat   Ann         100.00  50.00%
+    Flat   (the firm)  100.00  50.00%
+    Car    Ann         200.00  66.67%
+    Car    Bo          100.00  33.33%
+
+    Proportional
+    """)
+
+  expect printed.ends_with("""
+    Flat   Ann         150.00  75.00%
+    Flat   (the firm)   50.00  25.00%
+    Car    Ann         112.50  37.50%
+    Car    Bo          150.00  50.00%
+    Car    (the firm)   37.50  12.50%
+
+    """)
+}
+
+test "the firm owns the part of an asset that its repayment bought out" {
+  history = statement_of([(:client_deposit("Ann"), 80), (:purchase("Flat"), 80), (:repayment, 60)])
+  rows = rows_of(render(history))
+  expect rows.count(row => row == ["Flat", "Ann", "20.00", "25.00%"]) == 3
+  expect rows.count(row => row == ["Flat", "(the firm)", "60.00", "75.00%"]) == 3
+}
+
+test "every figure in a report is the traced one, beside the right name" (drawn: List<Step>) {
+  history = history_of(affordable(drawn))
+  var expected: List<List<Text>> = [["Remaining in the account: {shown(history.balance)}"]]
+  expected.push(["Recovery: money in the account, and in assets at cost"])
+  expected += expected_recoveries(history)
+  for method in Method.all {
+    expected.push([method.title])
+    expected += expected_shares(history, tracing.follow(history, method))
+  }
+
+  printed = rows_of(render(history))
+  expect printed.filter(row => not row.is_empty() and not row[0].starts_with("-")) == expected
+}
+
+fn shown(amount: Money) -> Text {
+  "{(amount.units / 100).with_commas()}.{(amount.units % 100).zero_pad(2)}"
+}
+
+fn with_total(labels: [Text], amounts: [List<Money>]) -> List<List<Text>> {
+  var rows = List<List<Text>>(), totals = List<Money>.filled(4, 0)
+  for at, label in labels {
+    rows.push([label] + amounts[at].map(shown))
+    for column in 0..4 { totals[column] += amounts[at][column] }
+  }
+
+  rows.push(["Total"] + totals.map(shown))
+  rows
+}
+
+fn expected_recoveries(history: Statement) -> List<List<Text>> {
+  var amounts = List.filled(history.clients().size, List<Money>())
+  for method in Method.all {
+    for at, share in tracing.follow(history, method).clients {
+      if method is :fifo { amounts[at].push(share.paid_in) }
+      amounts[at].push(share.paid_in - share.spent)
+    }
+  }
+
+  titles: List<Text> = ["Client", "Paid in", "First in, first out", "Proportional", "Rolling"]
+  [titles] + with_total(history.clients(), amounts)
+}
+
+fn expected_shares(history: Statement, traced: Tracing) -> List<List<Text>> {
+  var owners = copy history.clients(), shares = copy traced.clients
+  if traced.firm.paid_in > 0 {
+    owners.push("(the firm)")
+    shares.push(traced.firm)
+  }
+
+  amounts: List<List<Money>> =
+    shares.map(share => [share.paid_in, share.in_account, share.stakes.sum(), share.spent])
+  var rows: List<List<Text>> = [["Owner", "Paid in", "In account", "In assets", "Spent"]]
+  rows += with_total(owners, amounts)
+
+  if not history.assets().is_empty() { rows.push(["Asset", "Owner", "Stake", "Share"]) }
+  for asset, name in history.assets() {
+    // The cost comes from the statement, and not from the stakes.
+    cost = history.movements.sum(movement => match movement {
+      :withdrawal(:asset(bought), amount) if bought == asset => amount.units
+      else => 0
+    })
+
+    for at, owner in owners {
+      stake = shares[at].stakes[asset]
+      hundredths = stake.units.mul_div(10_000, cost, :half_even) else panic("an asset has a cost")
+      if stake > 0 {
+        rows.push([name, owner, shown(stake), "{shown(Money.units(hundredths))}%"])
+      }
+    }
+  }
+
+  rows
+}
