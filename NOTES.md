@@ -15,6 +15,14 @@
    none of them. Every withdrawal is either spent or buys an asset, and an asset counts at its cost.
    A statement that overdraws is refused, since a later deposit would have to pay for an earlier
    withdrawal.
+5. **Must everyone hold whole pennies after every entry?** They do now, which leaves two ways for
+   rounding to add up, each by under a penny at a time. Keeping fractions until the report would
+   close both, but a figure could then move by a penny at an entry that doesn't touch it.
+   - A repayment is rounded by itself. If Ann has lost 600.00 and Bo 400.00, a hundred repayments of
+     0.01 all go to Ann, except under the proportional method.
+   - A withdrawal that empties the account, or nearly, has to take whatever rounding left there. If
+     that happens again and again, for different assets in turn, an owner can end with too much of
+     one and too little of another.
 
 ## Rules that must always hold
 
@@ -38,7 +46,8 @@
 - Under the proportional method, a client shares in an asset that was bought before their deposit.
 - Every share is a whole number of pennies. In one split, such as a repayment's, the odd pennies go
   to the largest remainders. Over a run of withdrawals, they're charged to the owners whom rounding
-  has favored most so far. A tie goes to the firm, and then to the client who first deposited.
+  has left with the most in the account and the least in that asset, or in spent money. A tie goes
+  to the firm, and then to the client who first deposited.
 - Names that differ only in case, or in the spaces around them, are the same client or asset. The
   first spelling is the one that's shown.
 - Dates can't go backward, and entries of the same day count in the order that they're listed.

@@ -72,7 +72,10 @@ These are only tested, by worked examples and against plain models on generated 
 - How much a repayment restores, and to whom.
 - How the proportional method divides money between the firm and the clients, and divides the assets.
 - That a last unmarked deposit by the firm changes nothing for any client.
-- That rounding doesn't build up over a long run of withdrawals.
+- That rounding doesn't build up over a long run of withdrawals, in the account, in any asset or in
+  spent money. The tests hold each figure within two pennies of its exact value (four under the
+  proportional method). It can build up over many repayments, or if the account is emptied again and
+  again: see question 5 in NOTES.md.
 
 Matching names, reading the CSV and laying out the report are only tested, by examples. That tracing
 never overdraws an owner or overflows isn't proved. It's checked on every call, and a fault would

@@ -155,31 +155,96 @@ test "first in, first out matches a queue of pennies" (drawn: List<Step>) {
   expect traced(steps, :fifo) == fifo_model(steps)
 }
 
-// Each withdrawal or repayment may round by a penny, and the proportional method rounds twice more.
-test "rolling and proportional match their exact fractions" (drawn: List<Step>) {
-  steps = affordable(drawn)
-  roundings = F64(max(1, steps.count(step => step.action is :takes_to(_) | :firm_repays)))
+// The proportional method rounds twice more than the rolling one, as it divides the clients' part.
+fn expect_within(pennies: F64, steps: [Step]) {
+  rolled = traced(steps, :rolling)
+  shared = traced(steps, :proportional)
+  exactly_rolled = rolling_model(steps)
+  exactly_shared = proportional_model(steps)
   for place in 0..place_count {
-    expect gap(traced(steps, :rolling), rolling_model(steps), place) < roundings
-    expect gap(traced(steps, :proportional), proportional_model(steps), place) < roundings + 2.0
+    expect gap(rolled, exactly_rolled, place) < pennies
+    expect gap(shared, exactly_shared, place) < pennies + 2.0
   }
 }
 
-test "rounding doesn't build up in the account over 20,000 entries" {
+// How many times over the withdrawals have emptied the account.
+fn turnover(steps: [Step]) -> F64 {
+  var times = 0.0, balance = 0
+  for step in steps {
+    if step.action is :takes_to(_) {
+      times += F64(step.pennies) / F64(balance)
+      balance -= step.pennies
+    } else {
+      balance += step.pennies
+    }
+  }
+
+  times
+}
+
+// No entry rounds by a whole penny. Beyond two pennies, the error can only grow with a repayment,
+// which is rounded by itself, or as the account is emptied, which leaves no choice of whom to
+// charge.
+test "rolling and proportional match their exact fractions" (drawn: List<Step>) {
+  steps = affordable(drawn)
+  withdrawals = F64(steps.count(step => step.action is :takes_to(_)))
+  repayments = F64(steps.count(step => step.action is :firm_repays))
+  expect_within(max(1.0, min(withdrawals, 2.0 + turnover(steps)) + repayments), steps)
+}
+
+test "rounding doesn't build up anywhere over 20,000 entries" {
   var rng = random.new(each(1, 2, 3)), steps = List<Step>()
   for _ in 0..20_000 {
     step = match rng.below(100) {
       0 => Step { action: :firm_pays, pennies: 1 + rng.below(5000) }
-      1..=3 => Step { action: :client_pays(1 + rng.below(3)), pennies: 1 + rng.below(5000) }
-      else => Step { action: :takes_to(1 + rng.below(3)), pennies: 1 + rng.below(5) }
+      1..=3 => Step { action: :client_pays(1 + rng.below(4)), pennies: 1 + rng.below(5000) }
+      else => Step { action: :takes_to(1 + rng.below(4)), pennies: 1 + rng.below(5) }
     }
 
     steps.push(step)
   }
 
   steps = affordable(steps)
-  expect gap(traced(steps, :rolling), rolling_model(steps), account) < 2.0
+  expect_within(2.0, steps)
   expect gap(traced(steps, :proportional), proportional_model(steps), account) < 2.0
+}
+
+type Few = List<Step> where it.size <= 8
+
+// Standing orders are where rounding is likeliest to fall the same way every time.
+test "rounding doesn't build up when the same entries repeat" (payers: Few, drawn: Few) {
+  routine = drawn.filter(step => step.action is not :firm_repays)
+
+  // Each round's money is all paid in at the start, so the account doesn't run dry.
+  var round_deposits = payers.filter(step => step.action is :client_pays(_) | :firm_pays)
+  for at, step in routine {
+    round_deposits.push(Step { action: :client_pays(1 + at % 4), pennies: step.pennies })
+  }
+
+  var steps = List<Step>()
+  for _ in 0..101 { steps += round_deposits }
+  for _ in 0..100 { steps += routine }
+  expect_within(2.0, steps)
+}
+
+test "an error that emptying the account forces on the stakes never spills into the account" {
+  deposits: List<Step> = [
+    Step { action: :client_pays(1), pennies: 1000 },
+    Step { action: :client_pays(2), pennies: 1000 },
+  ]
+
+  // The clients take turns to lose a penny, and the assets take turns to get all that's left.
+  var steps = List<Step>()
+  for round in 0..100 {
+    steps += deposits
+    steps.push(Step { action: :takes_to(1), pennies: 1 })
+    steps.push(Step { action: :takes_to(2 + round % 2), pennies: 1999 })
+  }
+
+  expect traced(steps, :rolling)[1..3] == [[0, 50, 49_950, 50_000, 0], [0, 50, 50_000, 49_950, 0]]
+
+  steps += deposits + List.filled(100, Step { action: :takes_to(2), pennies: 1 })
+  expect gap(traced(steps, :rolling), rolling_model(steps), account) <= 2.5
 }
 
 test "a last deposit of the firm's own changes nothing for any client" (

@@ -1,5 +1,6 @@
 // Divides an amount in proportion to weights, in whole pennies.
 import ./money { Amount, Money }
+import ./statement { Destination }
 
 // The part is less than a penny from the exact `amount * weight / whole`. All four are in pennies.
 pub spec fn is_proportional(part: Int, amount: Int, weight: Int, whole: Int) -> Bool {
@@ -31,25 +32,40 @@ pub fn split(amount: Amount, weights: [Amount]) -> List<Amount> {
 // Splits one withdrawal after another among the same holders.
 //
 // If each were rounded by itself, the odd penny could fall on the same holder every time, and a
-// long statement would move real money between them. So this remembers how far each holding has
-// drifted above its exact value, and gives the odd pennies to those that are furthest above.
-pub type Series { drifts: List<Int> }
+// long statement would move real money between them. So this remembers how far each holder's money
+// has drifted above its exact value, and rounds in the way that corrects it. The account's drifts
+// alone aren't enough: two holders who take turns there can always get the same two destinations.
+pub type Series { in_account: List<Drift>, gone_to: Map<Destination, List<Drift>> = Map() }
 
 // A drift is counted in billionths of a penny.
+type Drift = Int
+
 const penny = 1_000_000_000
 
-pub fn Series.new(holder_count: Size) -> Series { Series { drifts: List.filled(holder_count, 0) } }
+// A destination's drift counts for no more than this, so that the account's never grows to match
+// one that couldn't be avoided.
+const most_pull = 2 * penny
 
-pub fn Series.split(edit self, amount: Amount, holdings: [Amount]) -> List<Amount> {
-  require amount <= holdings.sum(), holdings.size == @drifts.size
+pub fn Series.new(holder_count: Size) -> Series {
+  Series { in_account: List.filled(holder_count, 0) }
+}
+
+pub fn Series.split(
+  edit self,
+  amount: Amount,
+  holdings: [Amount],
+  to: Destination,
+) -> List<Amount> {
+  require amount <= holdings.sum(), holdings.size == @in_account.size
   claim is_split(result, amount, holdings)
 
   if amount == 0 { return List.filled(holdings.size, 0) }
 
+  edit gone = @gone_to.get_or_insert_by(to, () => List.filled(holdings.size, 0))
   whole = holdings.sum().units
   var parts = List<Amount>(), inexact = List<Size>(), odd_pennies = amount.units
   for holder, holding in holdings {
-    invariant parts.size == holder and @drifts.size == holdings.size
+    invariant parts.size == holder and @in_account.size == holdings.size
     invariant odd_pennies == amount.units - parts.sum(part => part.units)
     invariant every i in 0..holder {
       parts[i] <= holdings[i]
@@ -69,15 +85,21 @@ pub fn Series.split(edit self, amount: Amount, holdings: [Amount]) -> List<Amoun
     odd_pennies -= part
     if remainder > 0 { inexact.push(holder) }
 
-    // An earlier drift shrinks along with the holding that it's part of.
-    earlier = i128(@drifts[holder]) * (whole - amount.units)
-    @drifts[holder] = Int((earlier + i128(remainder) * penny) / whole)
+    // The withdrawal carries off its share of the earlier drift, and rounding down leaves some.
+    carried = Int((i128(@in_account[holder]) * amount.units - i128(remainder) * penny) / whole)
+    @in_account[holder] -= carried
+    gone[holder] += carried
   }
 
-  inexact.sort_by_int(holder => -@drifts[holder])
+  // The odd pennies go to those who have too much in the account, or too little at the destination.
+  inexact.sort_by_int(holder => gone[holder].clamp(-most_pull, most_pull) - @in_account[holder])
   chosen = inexact[..odd_pennies]
   round_up(edit parts, chosen)
-  for holder in chosen { @drifts[holder] -= penny }
+  for holder in chosen {
+    @in_account[holder] -= penny
+    gone[holder] += penny
+  }
+
   parts
 }
 

@@ -40,7 +40,7 @@ pub fn withdraw(edit books: Ledger, edit series: Series, to: Destination, amount
       and is_proportional(charged.units, amount.units, held.units, before.balance().units)
   }
 
-  parts = series.split(amount, books.holdings())
+  parts = series.split(amount, books.holdings(), to)
   for owner, part in parts {
     invariant books.has_paid_out(before, to, parts[..owner].sum())
     invariant every i in 0..owner { books.shares[i].has_moved(before.shares[i], to, parts[i]) }

@@ -83,6 +83,29 @@ test "rolling charges a thousand small withdrawals as it would one large one" {
   expect follow(history, :rolling).spent() == [6, 3, 1]
 }
 
+test "rolling doesn't give one client the odd penny of every installment on an asset" {
+  var history = statement_of([(ann, 10_000), (bo, 10_000)])
+  for _ in 0..600 {
+    history.add(entry(:withdrawal, 10.01))
+    history.add(entry(:purchase("Flat"), 10.01))
+  }
+
+  traced = follow(history, :rolling)
+  expect traced.stakes() == [[3003], [3003]]
+  expect traced.spent() == [3003, 3003] and traced.in_account() == [3994, 3994]
+}
+
+test "proportional doesn't give the firm the odd penny of every installment on an asset" {
+  var history = statement_of([(ann, 10_000), (:firm_deposit, 10_000)])
+  for _ in 0..600 {
+    history.add(entry(:withdrawal, 10.01))
+    history.add(entry(:purchase("Flat"), 10.01))
+  }
+
+  traced = follow(history, :proportional)
+  expect traced.stakes() == [[3003]] and traced.firm.stakes == [3003]
+}
+
 test "a firm's deposit restores client money only if it's marked as a repayment" {
   method = each(Method.all)
 
@@ -91,6 +114,13 @@ test "a firm's deposit restores client money only if it's marked as a repayment"
 
   marked = follow(statement_of([(ann, 100), (:withdrawal, 80), (:repayment, 50)]), method)
   expect marked.in_account() == [70] and marked.firm.in_account == 0
+}
+
+test "each repayment is rounded by itself, so the odd penny can always go the same way" {
+  var history = statement_of([(ann, 600), (bo, 400), (:withdrawal, 1000)])
+  for _ in 0..100 { history.add(entry(:repayment, 0.01)) }
+  expect follow(history, each(Method.fifo, :rolling)).in_account() == [1, 0]
+  expect follow(history, :proportional).in_account() == [0.60, 0.40]
 }
 
 test "a repayment doesn't cover a loss that comes after it" {
