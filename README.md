@@ -55,6 +55,8 @@ the firm, with `paid_in`, `in_account`, `spent`, `stakes` and `recovery()`.
 
 These are proved for every statement that the library traces:
 
+- An entry's money goes to the one client or asset whose name it matches, and a new name is added
+  without disturbing the others. An entry is refused only for the reasons in `Refusal`.
 - Under every method, the owners' shares of the account add up exactly to its balance.
 - Each client's deposits are exactly their money in the account, in assets and spent, none of which
   is negative. So nobody recovers more than they paid in.
@@ -77,6 +79,6 @@ These are only tested, by worked examples and against plain models on generated 
   proportional method). It can build up over many repayments, or if the account is emptied again and
   again: see question 5 in NOTES.md.
 
-Matching names, reading the CSV and laying out the report are only tested, by examples. That tracing
+Which spellings match, reading the CSV and laying out the report are only tested. That tracing
 never overdraws an owner or overflows isn't proved. It's checked on every call, and a fault would
 stop the program.

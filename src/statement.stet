@@ -49,20 +49,43 @@ pub type Movement =
 
 // Numbers the names in the order that they first appear, and keeps the first spelling of each.
 type Register { names: List<Text> = [], numbers: Map<Text, Size> = Map() }
-  claim every _, number in @numbers { number < @names.size }
+  claim every key, number in @numbers {
+    number < @names.size and unicode.name_key(@names[number]) == key
+  }
+
+  claim every number, name in @names { @numbers.get(unicode.name_key(name)) == number }
 
 fn Register.number(edit self, name: Str) -> Size fails Refusal {
-  claim if succeeds { result < @names.size and @names.size >= old @names.size }
+  claim fails == is_nameless(name)
+  claim if succeeds { is_listed_at(@names, old @names, result, name) }
   claim if fails { identical(self, old self) }
 
-  key = unicode.name_key(name)
+  spelling = unicode.trim(name)
+  key = unicode.name_key(spelling)
   if key.is_empty() { fail :no_name }
   if @numbers.get(key) is some(known) { return known }
 
   number = @names.size
-  @names.push(unicode.trim(name))
+  @names.push(spelling)
   @numbers[key] = number
   number
+}
+
+spec fn is_nameless(name: Str) -> Bool { unicode.name_key(unicode.trim(name)).is_empty() }
+
+// The name matches the one at this position and no other. The list is as it was before, unless the
+// name is new and has been added at its end.
+spec fn is_listed_at(names: [Text], before: [Text], position: Int, name: Str) -> Bool {
+  spelling = unicode.trim(name)
+  0 <= position < names.size
+    and (every at, listed in names {
+      (unicode.name_key(listed) == unicode.name_key(spelling)) == (at == position)
+    })
+    and if position < before.size {
+      names == before
+    } else {
+      names[..position] == before and names.size == position + 1 and names[position] == spelling
+    }
 }
 
 pub type Statement {
@@ -74,6 +97,19 @@ pub type Statement {
   asset_register: Register = Register {},
 }
   claim @balance == balance_after(@movements)
+  claim @total_paid_in == @movements.sum(movement => match movement {
+    :deposit(_, amount) | :repayment(amount) => amount
+    :withdrawal(_, _) => 0
+  })
+
+  // No money belongs to a client or an asset that isn't listed.
+  claim every movement in @movements {
+    match movement {
+      :deposit(owner, _) => owner <= @client_register.names.size
+      :withdrawal(:asset(asset), _) => asset < @asset_register.names.size
+      else => true
+    }
+  }
 
 // What a bank would say is left.
 pub spec fn balance_after(movements: [Movement]) -> Money {
@@ -93,7 +129,9 @@ pub fn Statement.assets(self) -> [Text] { @asset_register.names }
 
 // Adds the next entry. Entries of the same day happened in the order that they're added.
 pub fn Statement.add(edit self, entry: Entry) fails Refusal {
+  claim succeeds == (old self).can_take(entry)
   claim if fails { identical(self, old self) }
+  claim if succeeds { @last_date == entry.date }
   claim if succeeds {
     @balance == old @balance + if entry.kind.is_outgoing() { -entry.amount } else { entry.amount }
   }
@@ -102,6 +140,23 @@ pub fn Statement.add(edit self, entry: Entry) fails Refusal {
     @movements.size == old @movements.size + 1
       and @movements[..@movements.size - 1] == old @movements
       and stands_for(@movements[@movements.size - 1], entry)
+  }
+
+  // The money goes to the client or the asset that the entry names, and nobody is renumbered.
+  claim if succeeds {
+    match (entry.kind, @movements[@movements.size - 1]) {
+      (:client_deposit(name), :deposit(owner, _)) =>
+        is_listed_at(@clients(), (old self).clients(), owner - 1, name)
+      else => @clients() == (old self).clients()
+    }
+  }
+
+  claim if succeeds {
+    match (entry.kind, @movements[@movements.size - 1]) {
+      (:purchase(name), :withdrawal(:asset(asset), _)) =>
+        is_listed_at(@assets(), (old self).assets(), asset, name)
+      else => @assets() == (old self).assets()
+    }
   }
 
   if entry.amount <= 0 { fail :not_positive }
@@ -130,6 +185,20 @@ pub fn Statement.add(edit self, entry: Entry) fails Refusal {
   @balance = balance
   @total_paid_in = total_paid_in
   @last_date = entry.date
+}
+
+// An entry is refused for the reasons in `Refusal`, and for no others.
+spec fn Statement.can_take(self, entry: Entry) -> Bool {
+  can_come_in = @total_paid_in.units + entry.amount.units <= Int.max_value()
+  can_go_out = entry.amount <= @balance
+  entry.amount > 0
+    and not (@last_date is some(previous) and entry.date < previous)
+    and match entry.kind {
+      :client_deposit(client) => can_come_in and not is_nameless(client)
+      :firm_deposit | :repayment => can_come_in
+      :withdrawal => can_go_out
+      :purchase(asset) => can_go_out and not is_nameless(asset)
+    }
 }
 
 // The movement has the entry's amount and kind, so the firm's money is never taken for a client's,

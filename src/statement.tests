@@ -29,6 +29,15 @@ test "a name is the same whatever its case or the spaces around it" {
   expect statement.movements[2] == :deposit(1, 10)
 }
 
+test "how an accent is typed doesn't matter, but the accent and the spaces within a name do" {
+  var statement = Statement.new()
+  for client in ["Zoë", "\u{a0}Zoe\u{308}", "Zoe", "Ann Lee", "AnnLee", "Ann"] {
+    statement.add(on(1, :client_deposit(client), 10))
+  }
+
+  expect statement.clients() == ["Zoë", "Zoe", "Ann Lee", "AnnLee", "Ann"]
+}
+
 test "an entry that can't be traced is refused, and changes nothing" {
   var statement = Statement.new()
   statement.add(on(2, :client_deposit("Ann"), 100))

@@ -1,3 +1,5 @@
+import ./generated { Step, affordable, history_of }
+
 const header = "date,kind,amount,name\n"
 
 fn complaint(text: Str) -> Text {
@@ -23,6 +25,23 @@ test "every kind of entry is read" {
     :withdrawal(:spent, 0.50),
     :repayment(7),
   ]
+}
+
+test "a statement read from CSV is the one that its entries make" (drawn: List<Step>) {
+  steps = affordable(drawn)
+  var text: Text = header
+  for step in steps {
+    amount = Money.units(step.pennies)
+    text.add(match step.kind() {
+      :client_deposit(client) => "2024-03-01,client deposit,{amount},{client}\n"
+      :firm_deposit => "2024-03-01,firm deposit,{amount},\n"
+      :repayment => "2024-03-01,repayment,{amount},\n"
+      :withdrawal => "2024-03-01,withdrawal,{amount},\n"
+      :purchase(asset) => "2024-03-01,purchase,{amount},{asset}\n"
+    })
+  }
+
+  expect parse(text) == history_of(steps)
 }
 
 test "a spreadsheet's export is read, with its columns in any order" {
