@@ -63,6 +63,8 @@ These are proved for every statement that the library traces:
 - The stakes in an asset add up exactly to what it cost.
 - The firm's unmarked deposits never lift the clients' total in the account above its lowest balance
   plus what they've since deposited or been repaid.
+- The ledger's step for a repayment makes good spent money first and then each asset, oldest first.
+  Each client gets their proportion of each, to within a penny, and the firm takes their place.
 - The rolling method never charges a client for a withdrawal made before their deposit. Its step
   for a withdrawal takes from each owner their proportion of it, to within a penny.
 - The proportional method divides the clients' part of the account by their deposits, to within a
@@ -71,7 +73,7 @@ These are proved for every statement that the library traces:
 These are only tested, by worked examples and against plain models on generated statements:
 
 - That first in, first out takes the oldest money.
-- How much a repayment restores, and to whom.
+- Who gets a repayment's odd pennies.
 - How the proportional method divides money between the firm and the clients, and divides the assets.
 - That a last unmarked deposit by the firm changes nothing for any client.
 - That rounding doesn't build up over a long run of withdrawals, in the account, in any asset or in

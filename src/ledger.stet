@@ -1,7 +1,8 @@
 // Where each owner's money is. Every method keeps its books here, and decides only who is charged
 // for a withdrawal.
 import ./money { Amount, Money }
-import ./pro_rata
+import ./pro_rata { is_proportional }
+import ./rules { is_repayment, owed_before }
 import ./statement { Destination, firm }
 
 // Where one owner's money is. `stakes` has how much of it went into each asset.
@@ -68,11 +69,19 @@ fn Share.move_out(edit self, destination: Destination, amount: Money) {
 
 // Has a share for each owner, by their numbers in the statement.
 pub type Ledger { pub readonly shares: List<Share>, pub readonly asset_count: Size }
+  claim @shares.size > firm
   claim every share in @shares { share.stakes.size == @asset_count }
 
 pub spec fn Ledger.balance(self) -> Money { @shares.sum(share => share.in_account) }
 
 pub spec fn Ledger.total_at(self, to: Destination) -> Money { @shares.sum(share => share.at(to)) }
+
+// How much of the clients' money is at a destination.
+pub spec fn Ledger.lost_to(self, to: Destination) -> Money {
+  claim result >= 0
+
+  @shares[1..].sum(share => share.at(to))
+}
 
 // The totals show a withdrawal of this amount, and nobody has paid in or gained anything.
 pub spec fn Ledger.has_paid_out(
@@ -102,6 +111,7 @@ pub spec fn Ledger.has_taken_in(self, before: Ledger, amount: Money) -> Bool {
 }
 
 pub fn Ledger.new(owner_count: Size, asset_count: Size) -> Ledger {
+  require owner_count > 0
   claim result.shares.size == owner_count and result.asset_count == asset_count
   claim every share in result.shares { share.paid_in == 0 and share.in_account == 0 }
   claim result.balance() == 0 and every to: Destination { result.total_at(to) == 0 }
@@ -160,18 +170,52 @@ pub fn Ledger.charge(edit self, owner: Size, to: Destination, amount: Amount) {
 // the assets. The firm takes over each loss or stake that it pays for, so that no client recovers
 // the same money twice. What the clients don't need stays the firm's.
 pub fn Ledger.repay(edit self, amount: Amount) -> List<Amount> {
-  claim @has_taken_in(old self, amount) and @has_favored_clients(old self)
-  claim @shares[firm].in_account >= old @shares[firm].in_account
+  spec before = old self
+
+  claim is_repayment(before, self, amount)
+  claim @has_taken_in(before, amount) and @has_favored_clients(before)
+  claim @shares[firm].in_account >= before.shares[firm].in_account
+  claim result.size == @shares.size and every owner, credit in result {
+    credit == @shares[owner].in_account - before.shares[owner].in_account
+  }
 
   held = @holdings()
   @deposit(firm, amount)
   var unused = amount
-  for to in @destinations() {
-    if unused == 0 { break }
-    unused -= @make_good(to, unused)
+  for done, destination in @destinations() {
+    invariant @has_taken_in(before, amount) and @has_favored_clients(before)
+    invariant @shares[firm].paid_in == before.shares[firm].paid_in + amount
+    invariant @shares[firm].in_account == before.shares[firm].in_account + unused
+    invariant unused == max(amount - owed_before(before, done), 0)
+    invariant every to: Destination {
+      if position(to) < done {
+        @has_restored(before, to, rules.restored_to(before, to, amount))
+      } else {
+        @has_left_alone(before, to)
+      }
+    }
+
+    unused -= @make_good(destination, unused)
   }
 
   List.filled_by(held.size, owner => @shares[owner].in_account - held[owner])
+}
+
+// The clients have this much less at the destination, each in proportion to what they had there.
+pub spec fn Ledger.has_restored(self, before: Ledger, to: Destination, amount: Money) -> Bool {
+  @shares.size == before.shares.size
+    and @lost_to(to) == before.lost_to(to) - amount
+    and every client in 1..@shares.size {
+      loss = before.shares[client].at(to)
+      part = loss - @shares[client].at(to)
+      is_proportional(part.units, amount.units, loss.units, before.lost_to(to).units)
+    }
+}
+
+// Each client has just what they had at the destination.
+pub spec fn Ledger.has_left_alone(self, before: Ledger, to: Destination) -> Bool {
+  @shares.size == before.shares.size
+    and every client in 1..@shares.size { @shares[client].at(to) == before.shares[client].at(to) }
 }
 
 // No client has paid in more, or has lost anything more from the account.
@@ -186,16 +230,24 @@ pub spec fn Ledger.has_favored_clients(self, before: Ledger) -> Bool {
 // Uses up to `limit` of the firm's money to restore what the clients have lost to one destination,
 // in proportion to their losses. Returns how much it used.
 fn Ledger.make_good(edit self, to: Destination, limit: Amount) -> Amount {
-  claim result <= limit
-  claim @has_taken_in(old self, 0) and @has_favored_clients(old self)
-  claim @shares[firm].in_account == old @shares[firm].in_account - result
+  spec before = old self
 
-  spec before = self
+  claim result == min(limit, before.lost_to(to))
+  claim @has_restored(before, to, result)
+  claim every other: Destination { other == to or @has_left_alone(before, other) }
+  claim @has_taken_in(before, 0) and @has_favored_clients(before)
+  claim @shares[firm].has_moved(before.shares[firm], to, result)
+
+  if limit == 0 { return 0 }
+
   losses = @shares[1..].map(share => share.gone_to(to))
   restored = min(limit, losses.sum())
   parts = pro_rata.split(restored, losses)
   for at, part in parts {
-    invariant @shares[firm].in_account == before.shares[firm].in_account - parts[..at].sum()
+    invariant @has_taken_in(before, 0)
+    invariant @shares[firm].has_moved(before.shares[firm], to, parts[..at].sum())
+    invariant every i in 1..at + 1 { @shares[i].has_moved(before.shares[i], to, -parts[i - 1]) }
+    invariant every i in at + 1..@shares.size { @shares[i] == before.shares[i] }
 
     @restore(at + 1, to, part)
   }
@@ -206,8 +258,12 @@ fn Ledger.make_good(edit self, to: Destination, limit: Amount) -> Amount {
 // The firm's money in the account changes places with the client's at the destination.
 fn Ledger.restore(edit self, client: Size, to: Destination, amount: Amount) {
   require client != firm
-  claim @has_taken_in(old self, 0) and @has_favored_clients(old self)
-  claim @shares[firm].in_account == old @shares[firm].in_account - amount
+  claim @has_taken_in(old self, 0)
+  claim @shares[firm].has_moved((old self).shares[firm], to, amount)
+  claim @shares[client].has_moved((old self).shares[client], to, -amount)
+  claim every other in 1..@shares.size {
+    other == client or @shares[other] == (old self).shares[other]
+  }
 
   @shares[firm].move_out(to, amount)
   @shares[client].move_out(to, -amount)
