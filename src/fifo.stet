@@ -3,6 +3,7 @@ import ./ledger { Ledger }
 import ./money { Amount }
 import ./rules { accounts_for }
 import ./statement { Destination, Movement, firm }
+import ./steps { is_reached, is_withdrawal, reach_next }
 
 // What's left of one owner's payment into the account.
 type Lot { owner: Size, amount: Amount }
@@ -11,11 +12,14 @@ pub fn follow(movements: [Movement], owner_count: Size, asset_count: Size) -> Le
   require owner_count > 0
   claim result.shares.size == owner_count and result.asset_count == asset_count
   claim accounts_for(result, movements)
+  claim is_reached(result, movements, :any_holder)
 
   var books = Ledger.new(owner_count, asset_count), lots = Deque<Lot>()
   for at, movement in movements {
     invariant accounts_for(books, movements[..at])
+    invariant is_reached(books, movements[..at], :any_holder)
 
+    spec before = books
     match movement {
       :deposit(owner, amount) => {
         books.deposit(owner, amount)
@@ -24,6 +28,8 @@ pub fn follow(movements: [Movement], owner_count: Size, asset_count: Size) -> Le
       :repayment(amount) => queue_repayment(edit lots, books.repay(amount))
       :withdrawal(to, amount) => withdraw(edit books, edit lots, to, amount)
     }
+
+    proof reach_next(before, books, movements, at, :any_holder)
   }
 
   books
@@ -39,12 +45,12 @@ fn queue_repayment(edit lots: Deque<Lot>, credits: [Amount]) {
 }
 
 fn withdraw(edit books: Ledger, edit lots: Deque<Lot>, to: Destination, amount: Amount) {
-  claim books.has_paid_out(old books, to, amount)
+  claim is_withdrawal(old books, books, to, amount)
 
   spec before = books
   var unpaid = amount
   while unpaid > 0 {
-    invariant books.has_paid_out(before, to, amount - unpaid)
+    invariant is_withdrawal(before, books, to, amount - unpaid)
 
     oldest = lots.pop_front() else panic("a statement is never overdrawn")
     taken = min(unpaid, oldest.amount)

@@ -2,8 +2,8 @@
 // for a withdrawal.
 import ./money { Amount, Money }
 import ./pro_rata { is_proportional }
-import ./rules { is_repayment, owed_before }
 import ./statement { Destination, firm }
+import ./steps { is_deposit, is_repayment, owed_before, restored_to }
 
 // Where one owner's money is. `stakes` has how much of it went into each asset.
 pub type Share {
@@ -139,6 +139,7 @@ pub fn Ledger.destinations(self) -> List<Destination> {
 }
 
 pub fn Ledger.deposit(edit self, owner: Size, amount: Amount) {
+  claim is_deposit(old self, self, owner, amount)
   claim @has_taken_in(old self, amount)
   claim @shares[owner].paid_in == old @shares[owner].paid_in + amount
   claim @shares[owner].in_account == old @shares[owner].in_account + amount
@@ -189,7 +190,7 @@ pub fn Ledger.repay(edit self, amount: Amount) -> List<Amount> {
     invariant unused == max(amount - owed_before(before, done), 0)
     invariant every to: Destination {
       if position(to) < done {
-        @has_restored(before, to, rules.restored_to(before, to, amount))
+        @has_restored(before, to, restored_to(before, to, amount))
       } else {
         @has_left_alone(before, to)
       }

@@ -256,3 +256,28 @@ test "a last deposit of the firm's own changes nothing for any client" (
   later = steps + [Step { action: :firm_pays, pennies }]
   expect traced(later, method)[1..] == traced(steps, method)[1..]
 }
+
+test "partway through a statement, only a repayment gives a client anything back" (
+  drawn: List<Step>,
+  method: Method,
+) {
+  steps = affordable(drawn)
+  var before = traced([], method)
+  for at, step in steps {
+    after = traced(steps[..at + 1], method)
+    if step.action is :firm_pays { expect after[1..] == before[1..] }
+
+    // The proportional method shares the losses out anew, so there the rule is of the clients'
+    // total.
+    if step.action is not :firm_repays {
+      for place in 1..place_count {
+        expect after[1..].sum(client => client[place]) >= before[1..].sum(client => client[place])
+        if method is not :proportional {
+          for client in 1..owner_count { expect after[client][place] >= before[client][place] }
+        }
+      }
+    }
+
+    before = after
+  }
+}

@@ -2,14 +2,16 @@
 // hold.
 import ./ledger { Ledger }
 import ./money { Amount }
-import ./pro_rata { Series, is_proportional }
+import ./pro_rata { Series }
 import ./rules { accounts_for, spares_later_deposits }
 import ./statement { Destination, Movement }
+import ./steps { is_pro_rata, is_reached, is_withdrawal, reach_next }
 
 pub fn follow(movements: [Movement], owner_count: Size, asset_count: Size) -> Ledger {
   require owner_count > 0
   claim result.shares.size == owner_count and result.asset_count == asset_count
   claim accounts_for(result, movements)
+  claim is_reached(result, movements, :pro_rata)
   claim spares_later_deposits(result.shares[1..], movements)
 
   var books = Ledger.new(owner_count, asset_count), series = Series.new(owner_count)
@@ -17,12 +19,16 @@ pub fn follow(movements: [Movement], owner_count: Size, asset_count: Size) -> Le
     invariant books.shares.size == owner_count and books.asset_count == asset_count
     invariant accounts_for(books, movements[..at])
     invariant spares_later_deposits(books.shares[1..], movements[..at])
+    invariant is_reached(books, movements[..at], :pro_rata)
 
+    spec before = books
     match movement {
       :deposit(owner, amount) => books.deposit(owner, amount)
       :repayment(amount) => _ = books.repay(amount)
       :withdrawal(to, amount) => withdraw(edit books, edit series, to, amount)
     }
+
+    proof reach_next(before, books, movements, at, :pro_rata)
   }
 
   books
@@ -31,14 +37,7 @@ pub fn follow(movements: [Movement], owner_count: Size, asset_count: Size) -> Le
 pub fn withdraw(edit books: Ledger, edit series: Series, to: Destination, amount: Amount) {
   spec before = old books
 
-  claim books.has_paid_out(before, to, amount)
-  claim every owner in 0..books.shares.size {
-    held = before.shares[owner].in_account
-    charged = held - books.shares[owner].in_account
-    books.shares[owner].has_moved(before.shares[owner], to, charged)
-      and charged <= amount
-      and is_proportional(charged.units, amount.units, held.units, before.balance().units)
-  }
+  claim is_withdrawal(before, books, to, amount) and is_pro_rata(before, books, amount)
 
   parts = series.split(amount, books.holdings(), to)
   for owner, part in parts {

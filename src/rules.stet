@@ -1,6 +1,6 @@
 // What a tracing has to say about a statement, worked out from the movements alone. Only claims use
 // this module.
-import ./ledger { Ledger, Share, position }
+import ./ledger { Ledger, Share }
 import ./money { Money }
 import ./pro_rata { is_proportional }
 import ./statement { Destination, Movement, balance_after, firm }
@@ -81,34 +81,4 @@ pub spec fn shares_by_deposits(clients: [Share]) -> Bool {
   every share in clients {
     is_proportional(share.in_account.units, remainder, share.paid_in.units, paid_in)
   }
-}
-
-// What the clients have lost to the first `count` destinations: spent money, and then the assets.
-pub spec fn owed_before(books: Ledger, count: Int) -> Money {
-  decreases max(count, 0)
-  claim result >= 0
-
-  if count <= 0 { return 0 }
-  if count > books.asset_count + 1 { return owed_before(books, books.asset_count + 1) }
-  last: Destination = if count == 1 { :spent } else { :asset(count - 2) }
-  owed_before(books, count - 1) + books.lost_to(last)
-}
-
-// How much of a repayment is for one destination, once those ahead of it are made good in full.
-pub spec fn restored_to(books: Ledger, to: Destination, amount: Money) -> Money {
-  min(max(amount - owed_before(books, position(to)), 0), books.lost_to(to))
-}
-
-// The firm pays in. At each destination the clients get back their proportions of what's restored
-// there, and the firm takes their place. What they don't need stays the firm's.
-pub spec fn is_repayment(before: Ledger, after: Ledger, amount: Money) -> Bool {
-  needed = min(amount, owed_before(before, before.asset_count + 1))
-  after.has_favored_clients(before)
-    and after.shares[firm].paid_in == before.shares[firm].paid_in + amount
-    and after.shares[firm].in_account == before.shares[firm].in_account + amount - needed
-    and every to: Destination {
-      restored = restored_to(before, to, amount)
-      after.has_restored(before, to, restored)
-        and after.shares[firm].at(to) == before.shares[firm].at(to) + restored
-    }
 }

@@ -1,10 +1,11 @@
 // Works out whose money remains in a mixed account, and where the rest went. Start here.
 import ./fifo
-import ./ledger { Share }
+import ./ledger { Ledger, Share }
 import ./proportional
 import ./rolling
 import ./rules { client_ceiling, deposited, shares_by_deposits, spares_later_deposits, withdrawn }
 import ./statement { Statement, firm }
+import ./steps { is_reached }
 
 pub table Method | title: Str {
   fifo           | "First in, first out"
@@ -15,6 +16,10 @@ pub table Method | title: Str {
 // `clients` is in the order of the statement's `clients()`, and each share's `stakes` is in the
 // order of its `assets()`.
 pub data Tracing { clients: List<Share>, firm: Share }
+
+spec fn Tracing.shows(self, books: Ledger) -> Bool {
+  @firm == books.shares[statement.firm] and @clients == books.shares[1..]
+}
 
 pub fn follow(history: Statement, method: Method) -> Tracing {
   spec clients_hold = result.clients.sum(share => share.in_account)
@@ -34,6 +39,15 @@ pub fn follow(history: Statement, method: Method) -> Tracing {
 
   // The firm's own deposits never lift the clients above the account's lowest balance.
   claim clients_hold <= client_ceiling(history.movements)
+
+  // Each entry in turn changed each owner's share only as src/steps.stet allows.
+  claim any books: Ledger {
+    result.shows(books) and books.asset_count == history.assets().size and match method {
+      :fifo => is_reached(books, history.movements, :any_holder)
+      :proportional => true
+      :rolling => is_reached(books, history.movements, :pro_rata)
+    }
+  }
 
   claim if method is :rolling { spares_later_deposits(result.clients, history.movements) }
   claim if method is :proportional { shares_by_deposits(result.clients) }
