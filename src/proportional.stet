@@ -9,19 +9,45 @@ import ./pro_rata { Series }
 import ./rolling
 import ./rules { accounts_for, client_ceiling, deposited, shares_by_deposits, withdrawn }
 import ./statement { Destination, Movement, balance_after, firm }
+import ./steps { is_reached }
 
 // The owner that stands for all the clients together.
 const body = 1
+
+spec fn as_one_body(movements: [Movement]) -> [Movement] {
+  movements.map(movement => match movement {
+    :deposit(owner, amount) if owner != firm => :deposit(body, amount)
+    else => movement
+  })
+}
+
+// The firm and the clients' body got through the statement by the rolling method's steps. The firm
+// has just what that left it, and the clients have the rest between them, place by place.
+pub spec fn is_reached_as_one_body(books: Ledger, movements: [Movement]) -> Bool {
+  any pooled: Ledger {
+    pooled.shares.size == 2
+      and is_reached(pooled, as_one_body(movements), :pro_rata)
+      and books.shares[firm].in_account == pooled.shares[firm].in_account
+      and books.shares[1..].sum(share => share.in_account) == pooled.shares[body].in_account
+      and every to: Destination {
+        books.shares[firm].at(to) == pooled.shares[firm].at(to)
+          and books.lost_to(to) == pooled.shares[body].at(to)
+      }
+  }
+}
 
 pub fn follow(movements: [Movement], owner_count: Size, asset_count: Size) -> Ledger {
   require owner_count > 0
   claim result.shares.size == owner_count and result.asset_count == asset_count
   claim accounts_for(result, movements)
   claim shares_by_deposits(result.shares[1..])
+  claim is_reached_as_one_body(result, movements)
 
   (pooled_movements, deposits) = pool(movements, owner_count)
   pooled = rolling.follow(pooled_movements, owner_count: 2, asset_count)
   var books = share_out(pooled.shares[body], deposits)
+  prove books.shares[firm].paid_in == 0
+  prove every to: Destination { books.shares[firm].at(to) == 0 }
   add_firm(edit books, pooled.shares[firm])
   prove books.shares[1..].sum(share => share.in_account.units)
     == pooled.shares[body].in_account.units
@@ -36,10 +62,12 @@ pub fn follow(movements: [Movement], owner_count: Size, asset_count: Size) -> Le
 fn pool(movements: [Movement], owner_count: Size) -> (List<Movement>, List<Amount>) {
   require owner_count > 0
   claim result.1.size == owner_count and is_pooled(result.0, result.1, movements)
+  claim result.0 == as_one_body(movements)
 
   var pooled = List<Movement>(), deposits = List<Amount>.filled(owner_count, 0)
   for at, movement in movements {
     invariant deposits.size == owner_count and is_pooled(pooled, deposits, movements[..at])
+    invariant pooled == as_one_body(movements[..at])
 
     if movement is :deposit(owner, amount) and owner != firm {
       pooled.push(:deposit(body, amount))
@@ -142,6 +170,10 @@ fn add_firm(edit books: Ledger, share: Share) {
   claim books.balance() == before.balance() + share.in_account
   claim every to: Destination { books.total_at(to) == before.total_at(to) + share.at(to) }
   claim books.shares[firm].in_account == before.shares[firm].in_account + share.in_account
+  claim every to: Destination {
+    books.shares[firm].at(to) == before.shares[firm].at(to) + share.at(to)
+  }
+
   claim every client in 1..books.shares.size { books.shares[client] == before.shares[client] }
 
   books.deposit(firm, share.paid_in)

@@ -44,7 +44,7 @@ pub fn follow(history: Statement, method: Method) -> Tracing {
   claim any books: Ledger {
     result.shows(books) and books.asset_count == history.assets().size and match method {
       :fifo => is_reached(books, history.movements, :any_holder)
-      :proportional => true
+      :proportional => proportional.is_reached_as_one_body(books, history.movements)
       :rolling => is_reached(books, history.movements, :pro_rata)
     }
   }
