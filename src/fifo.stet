@@ -1,7 +1,7 @@
 // First in, first out (the rule in Clayton's Case): the oldest money leaves first.
 import ./ledger { Ledger }
 import ./money { Amount }
-import ./rules { accounts_for }
+import ./rules { accounts_for, keeps_each_ceiling }
 import ./statement { Destination, Movement, firm }
 import ./steps { is_reached, is_withdrawal, reach_next }
 
@@ -12,11 +12,13 @@ pub fn follow(movements: [Movement], owner_count: Size, asset_count: Size) -> Le
   require owner_count > 0
   claim result.shares.size == owner_count and result.asset_count == asset_count
   claim accounts_for(result, movements)
+  claim keeps_each_ceiling(result.shares[1..], movements)
   claim is_reached(result, movements, :any_holder)
 
   var books = Ledger.new(owner_count, asset_count), lots = Deque<Lot>()
   for at, movement in movements {
     invariant accounts_for(books, movements[..at])
+    invariant keeps_each_ceiling(books.shares[1..], movements[..at])
     invariant is_reached(books, movements[..at], :any_holder)
 
     spec before = books

@@ -3,7 +3,7 @@
 import ./ledger { Ledger }
 import ./money { Amount }
 import ./pro_rata { Series }
-import ./rules { accounts_for, spares_later_deposits }
+import ./rules { accounts_for, keeps_each_ceiling, spares_later_deposits }
 import ./statement { Destination, Movement }
 import ./steps { is_pro_rata, is_reached, is_withdrawal, reach_next }
 
@@ -11,6 +11,7 @@ pub fn follow(movements: [Movement], owner_count: Size, asset_count: Size) -> Le
   require owner_count > 0
   claim result.shares.size == owner_count and result.asset_count == asset_count
   claim accounts_for(result, movements)
+  claim keeps_each_ceiling(result.shares[1..], movements)
   claim is_reached(result, movements, :pro_rata)
   claim spares_later_deposits(result.shares[1..], movements)
 
@@ -18,6 +19,7 @@ pub fn follow(movements: [Movement], owner_count: Size, asset_count: Size) -> Le
   for at, movement in movements {
     invariant books.shares.size == owner_count and books.asset_count == asset_count
     invariant accounts_for(books, movements[..at])
+    invariant keeps_each_ceiling(books.shares[1..], movements[..at])
     invariant spares_later_deposits(books.shares[1..], movements[..at])
     invariant is_reached(books, movements[..at], :pro_rata)
 

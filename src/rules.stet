@@ -53,13 +53,30 @@ pub spec fn untouched(movements: [Movement], client: Int) -> Money {
   }
 }
 
+// The most that a client can still have in the account: `client_ceiling` for one client. Money that
+// they've lost no longer counts, and only a repayment brings it back.
+pub spec fn most_held(movements: [Movement], client: Int) -> Money {
+  last = movements.last() else return 0
+  before = most_held(movements[..movements.size - 1], client)
+  match last {
+    :deposit(owner, amount) => if owner == client { before + amount } else { before }
+    :repayment(amount) => min(before + amount, deposited(movements, client))
+    :withdrawal(_, _) => min(before, balance_after(movements))
+  }
+}
+
+// No client has more in the account than can still be theirs, whatever anyone else has paid in.
+pub spec fn keeps_each_ceiling(clients: [Share], movements: [Movement]) -> Bool {
+  every at, share in clients { share.in_account <= most_held(movements, at + 1) }
+}
+
 // The most that a client can have been charged for a destination. Each withdrawal to it can reach
-// only what they had deposited by then.
+// only what they could still have held by then.
 pub spec fn exposure(movements: [Movement], client: Int, destination: Destination) -> Money {
   last = movements.last() else return 0
   earlier = movements[..movements.size - 1]
   reach: Money = match last {
-    :withdrawal(to, amount) if to == destination => min(amount, deposited(earlier, client))
+    :withdrawal(to, amount) if to == destination => min(amount, most_held(earlier, client))
     else => 0
   }
 

@@ -3,7 +3,10 @@ import ./fifo
 import ./ledger { Ledger, Share }
 import ./proportional
 import ./rolling
-import ./rules { client_ceiling, deposited, shares_by_deposits, spares_later_deposits, withdrawn }
+import ./rules {
+  client_ceiling, deposited, keeps_each_ceiling, shares_by_deposits, spares_later_deposits,
+  withdrawn,
+}
 import ./statement { Statement, firm }
 import ./steps { is_reached }
 
@@ -39,6 +42,7 @@ pub fn follow(history: Statement, method: Method) -> Tracing {
 
   // The firm's own deposits never lift the clients above the account's lowest balance.
   claim clients_hold <= client_ceiling(history.movements)
+  claim method is :proportional or keeps_each_ceiling(result.clients, history.movements)
 
   // Each entry in turn changed each owner's share only as src/steps.stet allows.
   claim any books: Ledger {

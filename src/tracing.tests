@@ -77,6 +77,20 @@ test "rolling leaves an emptied account to whoever pays in next, even on the sam
   expect traced.in_account() == [0, 0.01]
 }
 
+test "a client who has lost everything pays for nothing until they deposit again" {
+  history = statement_of([
+    (ann, 100),
+    (:withdrawal, 100),
+    (bo, 100),
+    (:purchase("Car"), 60),
+    (ann, 40),
+    (:withdrawal, 40),
+  ])
+  traced = follow(history, :rolling)
+  expect traced.stakes() == [[0], [60]]
+  expect traced.in_account() == [20, 20] and traced.spent() == [120, 20]
+}
+
 test "rolling charges a thousand small withdrawals as it would one large one" {
   var history = statement_of([(ann, 600), (bo, 300), (cy, 100)])
   for _ in 0..1000 { history.add(entry(:withdrawal, 0.01)) }
