@@ -1,5 +1,5 @@
 import ./generated { Step, affordable, history_of }
-import ./helpers { statement_of }
+import ./helpers { entry, statement_of }
 
 // The report's lines, each split into its cells.
 fn rows_of(report: Str) -> List<List<Text>> {
@@ -61,6 +61,20 @@ test "every figure in a report is the traced one, beside the right name" (drawn:
 
   printed = rows_of(render(history))
   expect printed.filter(row => not row.is_empty() and not row[0].starts_with("-")) == expected
+}
+
+// That tracing never overflows isn't proved, and the other generated amounts are small.
+test "a statement whose deposits reach the largest total is reported" (drawn: List<(Step, u8)>) {
+  var history = Statement.new(), room = Int.max_value()
+  for (step, divisor) in drawn {
+    is_outgoing = step.action is :takes_to(_)
+    pennies = (if is_outgoing { history.balance.units } else { room }) / (1 + Int(divisor))
+    if pennies == 0 { continue }
+    history.add(entry(step.kind(), Money.units(pennies)))
+    if not is_outgoing { room -= pennies }
+  }
+
+  expect render(history).starts_with("Remaining in the account: {shown(history.balance)}\n")
 }
 
 fn shown(amount: Money) -> Text {

@@ -78,6 +78,19 @@ test "a bad entry is refused with its line" {
     == "line 4: the date is before that of the entry above, 2024-01-05"
 }
 
+test "each refusal says what to mend" {
+  start = header + "2024-01-05,firm deposit,92233720368547758.07,\n2024-01-06,"
+  expect complaint(start + "deposit,1,Bo")
+    == "line 3: the kind has to be client deposit, firm deposit, repayment, withdrawal or purchase"
+  expect complaint(start + "withdrawal,\"1.2,3\",") == "line 3: expected an amount such as 1234.50"
+  expect complaint(start + "{each("firm deposit", "repayment", "withdrawal")},1,Ann")
+    == "line 3: only a client deposit or a purchase has a name, so put a note in another column"
+  expect complaint(start + "purchase,1,")
+    == "line 3: a client deposit has to name its client, and a purchase its asset"
+  expect complaint(start + "repayment,0.01,")
+    == "line 3: the deposits add up to more than 92233720368547758.07"
+}
+
 test "an amount that could be misread is refused" {
   written = each(
     "",

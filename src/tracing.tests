@@ -72,6 +72,12 @@ test "rolling reduces the firm along with the clients" {
   expect traced.in_account() == [150] and traced.firm.in_account == 50
 }
 
+test "an odd penny that ties is charged to the firm, and then to the client who deposited first" {
+  history = statement_of([(bo, 1), (ann, 1), (:firm_deposit, 1), (:withdrawal, 0.02)])
+  traced = follow(history, :rolling)
+  expect traced.firm.spent == 0.01 and traced.spent() == [0.01, 0]
+}
+
 test "rolling leaves an emptied account to whoever pays in next, even on the same day" {
   traced = follow(statement_of([(ann, 100), (:withdrawal, 100), (bo, 0.01)]), :rolling)
   expect traced.in_account() == [0, 0.01]
