@@ -31,6 +31,7 @@ pub fn follow(movements: [Movement], owner_count: Size, asset_count: Size) -> Le
       :withdrawal(to, amount) => withdraw(edit books, edit lots, to, amount)
     }
 
+    // This movement was one more allowed step.
     proof reach_next(before, books, movements, at, :any_holder)
   }
 

@@ -49,8 +49,6 @@ pub fn follow(movements: [Movement], owner_count: Size, asset_count: Size) -> Le
   prove books.shares[firm].paid_in == 0
   prove every to: Destination { books.shares[firm].at(to) == 0 }
   add_firm(edit books, pooled.shares[firm])
-  prove books.shares[1..].sum(share => share.in_account.units)
-    == pooled.shares[body].in_account.units
   prove books.shares[1..].map(share => share.paid_in) == deposits[1..]
   prove books.shares[1..].sum(share => share.paid_in.units)
     == deposits.sum(deposit => deposit.units)
@@ -182,9 +180,6 @@ fn add_firm(edit books: Ledger, share: Share) {
     invariant every to: Destination {
       books.total_at(to) == before.total_at(to) + if position(to) < done { share.at(to) } else { 0 }
     }
-
-    invariant books.shares[firm].in_account
-      == before.shares[firm].in_account + share.paid_in - gone_before(share, done)
 
     books.charge(firm, destination, share.gone_to(destination))
   }

@@ -30,6 +30,7 @@ pub fn follow(movements: [Movement], owner_count: Size, asset_count: Size) -> Le
       :withdrawal(to, amount) => withdraw(edit books, edit series, to, amount)
     }
 
+    // This movement was one more allowed step.
     proof reach_next(before, books, movements, at, :pro_rata)
   }
 
