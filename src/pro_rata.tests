@@ -19,6 +19,16 @@ test "they take turns at each destination" {
   expect series.split(0.01, [4.99, 4.98], :asset(0)) == [0.01, 0]
 }
 
+test "a drift goes where the money goes, and is corrected there" {
+  var series = Series.new(2)
+  expect series.split(0.01, [5, 5], :spent) == [0.01, 0]
+  expect series.split(9.99, [4.99, 5], :asset(0)) == [4.99, 5]
+
+  // After new deposits, the first holder is half a penny short in the asset, and not in the
+  // account.
+  expect series.split(0.01, [5, 5], :asset(0)) == [0.01, 0]
+}
+
 test "the largest amounts don't overflow" {
   most = Money.units(Int.max_value())
   var series = Series.new(2)
