@@ -34,6 +34,7 @@
 5. The firm's deposits restore client money only when they're marked as repayments.
 6. Under the rolling method, a withdrawal takes from each owner their proportion of it, to within a
    penny.
+7. An entry's money goes to the client or the asset that it names.
 
 ## Other rules
 

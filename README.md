@@ -62,25 +62,35 @@ These are proved for every statement that the library traces:
   is negative. So nobody recovers more than they paid in.
 - The stakes in an asset add up exactly to what it cost.
 - The firm's unmarked deposits never lift the clients' total in the account above its lowest balance
-  plus what they've since deposited or been repaid.
-- The ledger's step for a repayment makes good spent money first and then each asset, oldest first.
-  Each client gets their proportion of each, to within a penny, and the firm takes their place.
-- The rolling method never charges a client for a withdrawal made before their deposit. Its step
-  for a withdrawal takes from each owner their proportion of it, to within a penny.
-- The proportional method divides the clients' part of the account by their deposits, to within a
-  penny.
+  plus what they've since deposited or been repaid. Except under the proportional method, that holds
+  of each client too.
+- First in, first out and rolling reach their results one entry at a time, by only these steps
+  (src/steps.stet):
+  - A deposit adds to its payer's money in the account and changes nothing else. So wherever the
+    firm's unmarked deposit comes, it leaves every client's account, stakes and spent money alone.
+  - A repayment makes good spent money first and then each asset, oldest first, as far as it goes.
+    Each client gets their proportion of each, to within a penny, and the firm takes their place.
+    What's left is the firm's.
+  - A withdrawal moves owners' money from the account to where it went, and gives nobody anything
+    back.
+- Rolling charges each owner in proportion to what they held just before the withdrawal, to within a
+  penny. So it never charges a client for one made before their deposit, even if they had deposited
+  and lost money earlier.
+- The proportional method takes rolling's steps with the clients as one body. The firm ends with
+  what that leaves it, and the clients share the rest. They divide their part of the account by
+  their deposits, to within a penny.
 
 These are only tested, by worked examples and against plain models on generated statements:
 
 - That first in, first out takes the oldest money.
-- Who gets a repayment's odd pennies.
-- How the proportional method divides money between the firm and the clients, and divides the assets.
-- That a last unmarked deposit by the firm changes nothing for any client.
+- How the proportional method divides assets and spent money among the clients, and that the firm's
+  unmarked deposit changes no single client's share under it.
+- Who gets an odd penny.
 - That rounding doesn't build up over a long run of withdrawals, in the account, in any asset or in
-  spent money. The tests hold each figure within two pennies of its exact value (four under the
+  spent money. Those tests hold each figure within two pennies of its exact value (four under the
   proportional method). It can build up over many repayments, or if the account is emptied again and
   again: see question 5 in NOTES.md.
 
-Which spellings match, reading the CSV and laying out the report are only tested. That tracing
-never overdraws an owner or overflows isn't proved. It's checked on every call, and a fault would
-stop the program.
+Which spellings of a name match, reading the CSV and laying out the report are only tested. The
+proofs cover calls that return. That tracing never overdraws an owner or overflows isn't proved.
+It's tested up to the largest amounts and checked on every call, and a fault would stop the program.
