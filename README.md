@@ -62,8 +62,8 @@ These are proved for every statement that the library traces:
   is negative. So nobody recovers more than they paid in.
 - The stakes in an asset add up exactly to what it cost.
 - The firm's unmarked deposits never lift the clients' total in the account above its lowest balance
-  plus what they've since deposited or been repaid. Except under the proportional method, that holds
-  of each client too.
+  plus their deposits and the firm's repayments since then. Except under the proportional method,
+  that holds of each client too.
 - First in, first out and rolling reach their results one entry at a time, by only these steps
   (src/steps.stet):
   - A deposit adds to its payer's money in the account and changes nothing else. So wherever the
