@@ -50,6 +50,11 @@ test "a spreadsheet's export is read, with its columns in any order" {
   expect parse(text).movements == [:deposit(1, 5)]
 }
 
+test "two columns that aren't read can have the same name" {
+  text = "date,kind,amount,name,Ref,Ref\n2024-01-05,client deposit,5,Ann,a,b\n"
+  expect parse(text).movements == [:deposit(1, 5)]
+}
+
 test "a bad header is refused" {
   expect complaint("") == "line 1: the header has no column named date"
   expect complaint("date,kind,amount\n") == "line 1: the header has no column named name"
