@@ -27,21 +27,47 @@ test "every kind of entry is read" {
   ]
 }
 
-test "a statement read from CSV is the one that its entries make" (drawn: List<Step>) {
-  steps = affordable(drawn)
-  var text: Text = header
+// The header's cells, and then each step's.
+fn table_of(steps: [Step]) -> List<List<Text>> {
+  var rows: List<List<Text>> = [["date", "kind", "amount", "name"]]
   for step in steps {
-    amount = Money.units(step.pennies)
-    text.add(match step.kind() {
-      :client_deposit(client) => "2024-03-01,client deposit,{amount},{client}\n"
-      :firm_deposit => "2024-03-01,firm deposit,{amount},\n"
-      :repayment => "2024-03-01,repayment,{amount},\n"
-      :withdrawal => "2024-03-01,withdrawal,{amount},\n"
-      :purchase(asset) => "2024-03-01,purchase,{amount},{asset}\n"
+    amount = Money.units(step.pennies).text()
+    rows.push(match step.kind() {
+      :client_deposit(client) => ["2024-03-01", "client deposit", amount, client]
+      :firm_deposit => ["2024-03-01", "firm deposit", amount, ""]
+      :repayment => ["2024-03-01", "repayment", amount, ""]
+      :withdrawal => ["2024-03-01", "withdrawal", amount, ""]
+      :purchase(asset) => ["2024-03-01", "purchase", amount, asset]
     })
   }
 
-  expect parse(text) == history_of(steps)
+  rows
+}
+
+// Puts a column anywhere in the table. Its cells, from the heading down, are picked from `choices`.
+fn add_column(edit rows: List<List<Text>>, place: u8, picks: [u8], choices: [Text]) {
+  for at, edit row in rows {
+    row.insert(Int(place) % (row.size + 1), choices[Int(picks.get(at) else 0) % choices.size])
+  }
+}
+
+fn text_of(rows: [List<Text>]) -> Text { rows.map(row => row.join(",") + "\n").join("") }
+
+test "a statement read from CSV is the one that its entries make" (drawn: List<Step>) {
+  steps = affordable(drawn)
+  expect parse(text_of(table_of(steps))) == history_of(steps)
+}
+
+const notes: List<Text> = ["", " ", "Ref", "ref", "5", "repayment", `"a, ""b"""`, "\"a,\nb\""]
+
+test "other columns change nothing, whatever they're called and wherever they are" (
+  drawn: List<Step>,
+  columns: List<(u8, List<u8>)>,
+) {
+  steps = affordable(drawn)
+  var rows = table_of(steps)
+  for (place, picks) in columns { add_column(edit rows, place, picks, notes) }
+  expect parse(text_of(rows)) == history_of(steps)
 }
 
 test "a spreadsheet's export is read, with its columns in any order" {
