@@ -42,39 +42,50 @@ pub fn parse(text: Str) -> Statement fails BadLine {
 }
 
 fn parse_rows(text: Str) -> Statement {
-  var rows = csv.named_reader(text, ',')
-  rows.rename_columns(name => name.trim().lower_ascii())
-  for column in ["date", "kind", "amount", "name"] {
-    if not rows.names.has(column) {
-      fail BadLine { line: rows.line, problem: :missing_column(column) }
-    }
-  }
+  // A `csv.named_reader` would refuse a repeated name, even among the columns that are ignored.
+  var rows = csv.reader(text, ',')
+  _ = rows.next()
+  columns = parse_header(rows.row) catch problem { fail BadLine { line: rows.line, problem } }
 
   var history = Statement.new()
   while rows.next() {
-    // A spreadsheet saves an empty row as commas.
-    if rows.row.all(cell => cell.is_blank()) { continue }
-
-    entry = parse_entry(rows) catch problem { fail BadLine { line: rows.line, problem } }
-    history.add(entry) catch refusal {
-      fail BadLine { line: rows.line, problem: :refused(refusal) }
+    add_row(edit history, rows.row, columns) catch problem {
+      fail BadLine { line: rows.line, problem }
     }
   }
 
   history
 }
 
-fn parse_entry(row: csv.Reader) -> Entry fails Problem {
-  date = time.Date.read(cell(row, "date")) else fail :bad_date
-  kind = parse_kind(cell(row, "kind"), cell(row, "name"))
-  amount = parse_amount(cell(row, "amount")) else fail :bad_amount
-  Entry { date, kind, amount }
+// Where each cell is in a row, and how many cells a row has.
+type Columns { date: Size, kind: Size, amount: Size, name: Size, count: Size }
+
+fn parse_header(row: [Text]) -> Columns fails Problem {
+  headings = row.map(heading => heading.trim().lower_ascii())
+  Columns {
+    date: find_column(headings, "date"),
+    kind: find_column(headings, "kind"),
+    amount: find_column(headings, "amount"),
+    name: find_column(headings, "name"),
+    count: row.size,
+  }
 }
 
-fn cell(row: csv.Reader, column: Str) -> Str {
-  from row
+fn find_column(headings: [Text], name: Str) -> Size fails Problem {
+  if headings.count(heading => heading == name) > 1 { fail :not_csv(:duplicate_column) }
+  headings.find_where(heading => heading == name) else fail :missing_column(name)
+}
 
-  (row.get(column) else panic("the header has every column")).trim()
+fn add_row(edit history: Statement, row: [Text], columns: Columns) fails Problem {
+  if row.size != columns.count { fail :not_csv(:wrong_cell_count) }
+
+  // A spreadsheet saves an empty row as commas.
+  if row.all(cell => cell.is_blank()) { return }
+
+  date = time.Date.read(row[columns.date].trim()) else fail :bad_date
+  kind = parse_kind(row[columns.kind].trim(), row[columns.name].trim())
+  amount = parse_amount(row[columns.amount].trim()) else fail :bad_amount
+  history.add(Entry { date, kind, amount }) catch refusal { fail :refused(refusal) }
 }
 
 fn parse_kind(word: Str, name: Str) -> Kind fails Problem {

@@ -84,7 +84,7 @@ test "two columns that aren't read can have the same name" {
 test "a bad header is refused" {
   expect complaint("") == "line 1: the header has no column named date"
   expect complaint("date,kind,amount\n") == "line 1: the header has no column named name"
-  expect parse("date,Date,kind,amount,name\n") fails BadLine {
+  expect parse("date,{each("date", "Date")},kind,amount,name\n") fails BadLine {
     problem: :not_csv(:duplicate_column),
     ..,
   }
@@ -101,6 +101,8 @@ test "a bad entry is refused with its line" {
     problem: :not_csv(:wrong_cell_count),
   }
 
+  expect complaint(start + "2024-01-06,withdrawal,1")
+    == "line 4: a row has a different number of cells than the header"
   expect complaint(start + "2024-01-06,withdrawal,-5,")
     == "line 4: the amount has to be more than 0"
   expect complaint(start + "2024-01-06,withdrawal,101,")
