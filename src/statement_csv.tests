@@ -81,6 +81,16 @@ test "two columns that aren't read can have the same name" {
   expect parse(text).movements == [:deposit(1, 5)]
 }
 
+test "two ditto marks don't hide the entry between them" {
+  text = """
+    date,kind,amount,name,note
+    2024-01-05,client deposit,5,Ann,house sale
+    2024-01-05,client deposit,6,Bo,"
+    2024-01-05,client deposit,7,Cy,"
+    """
+  expect parse(text) fails BadLine { line: 3, .. }
+}
+
 test "a bad header is refused" {
   expect complaint("") == "line 1: the header has no column named date"
   expect complaint("date,kind,amount\n") == "line 1: the header has no column named name"
