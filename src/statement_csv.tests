@@ -70,6 +70,39 @@ test "other columns change nothing, whatever they're called and wherever they ar
   expect parse(text_of(rows)) == history_of(steps)
 }
 
+const stray_quotes: List<Text> = ["", "rent", `"`, `"see below`, `pipe 5"`, `""`]
+
+test "whatever quotes are typed in the notes, a statement is read whole or refused" (
+  drawn: List<Step>,
+  columns: List<(u8, List<u8>)>,
+) {
+  steps = affordable(drawn)
+  var rows = table_of(steps)
+  for (place, picks) in columns { add_column(edit rows, place, picks, stray_quotes) }
+  history = parse(text_of(rows)) catch _ { return }
+  expect history == history_of(steps)
+}
+
+test "no entry is lost between two quotes, whichever column and rows they're in" {
+  steps: List<Step> = [
+    Step { action: :client_pays(1), pennies: 900 },
+    Step { action: :firm_pays, pennies: 800 },
+    Step { action: :takes_to(1), pennies: 3 },
+    Step { action: :takes_to(2), pennies: 2 },
+    Step { action: :firm_repays, pennies: 1 },
+  ]
+
+  var rows = table_of(steps)
+  column = each(0..5)
+  opened = each(0..5)
+  closed = each(opened + 1..6)
+  for at, edit row in rows {
+    row.insert(column, if at == opened or at == closed { `"` } else { "" })
+  }
+
+  expect parse(text_of(rows)) fails BadLine { .. }
+}
+
 test "a spreadsheet's export is read, with its columns in any order" {
   text =
     "\u{feff}Name,Note, Amount ,Kind,Date\r\n,,,,\r\nAnn,rent, 5 ,Client Deposit,2024-01-05\r\n"
