@@ -55,4 +55,6 @@
 - A name on a firm deposit, a repayment or a withdrawal is refused, since it wouldn't be followed.
 - An amount has at most two decimal places, and may have commas between its thousands. All the
   deposits together can't exceed 92,233,720,368,547,758.07.
+- A quoted cell can run over several lines. But if that joins two lines that each have a date and a
+  kind, or one such line to the header, the row is refused, since stray quotes may hide an entry.
 - The first bad line stops the command, which names the line and prints no report.

@@ -11,6 +11,7 @@ pub data BadLine { line: Int, problem: Problem }
 pub type Problem =
   | not_csv(csv.ErrorKind)
   | missing_column(Text)
+  | entry_in_quotes
   | bad_date
   | bad_kind
   | bad_amount
@@ -25,6 +26,8 @@ fn Problem.message(self) -> Text {
   match self {
     :not_csv(reason) => "{reason.message()}"
     :missing_column(column) => "the header has no column named {column}"
+    :entry_in_quotes =>
+      "a quote opens here and closes on a later line, hiding an entry between them"
     :bad_date => "expected a date such as 2024-03-31"
     :bad_kind =>
       "the kind has to be client deposit, firm deposit, repayment, withdrawal or purchase"
@@ -62,13 +65,16 @@ type Columns { date: Size, kind: Size, amount: Size, name: Size, count: Size }
 
 fn parse_header(row: [Text]) -> Columns fails Problem {
   headings = row.map(heading => heading.trim().lower_ascii())
-  Columns {
+  columns = Columns {
     date: find_column(headings, "date"),
     kind: find_column(headings, "kind"),
     amount: find_column(headings, "amount"),
     name: find_column(headings, "name"),
     count: row.size,
   }
+
+  if entries_in(row) > 0 { fail :entry_in_quotes }
+  columns
 }
 
 fn find_column(headings: [Text], name: Str) -> Size fails Problem {
@@ -78,6 +84,7 @@ fn find_column(headings: [Text], name: Str) -> Size fails Problem {
 
 fn add_row(edit history: Statement, row: [Text], columns: Columns) fails Problem {
   if row.size != columns.count { fail :not_csv(:wrong_cell_count) }
+  if entries_in(row) > 1 { fail :entry_in_quotes }
 
   // A spreadsheet saves an empty row as commas.
   if row.all(cell => cell.is_blank()) { return }
@@ -86,6 +93,20 @@ fn add_row(edit history: Statement, row: [Text], columns: Columns) fails Problem
   kind = parse_kind(row[columns.kind].trim(), row[columns.name].trim())
   amount = parse_amount(row[columns.amount].trim()) else fail :bad_amount
   history.add(Entry { date, kind, amount }) catch refusal { fail :refused(refusal) }
+}
+
+// Counts the row's lines that have a date and a kind. Two stray quotes, such as ditto marks, join
+// their lines into one valid row, and the report would then add up without the entries it hides.
+fn entries_in(row: [Text]) -> Int {
+  row.join(",").lines().count(line => {
+    line.split(',').any(is_kind)
+      and line.split(',').any(word => time.Date.read(word.trim()) is not none)
+  })
+}
+
+fn is_kind(word: Str) -> Bool {
+  _ = parse_kind(word.trim(), "") catch _ { return false }
+  true
 }
 
 fn parse_kind(word: Str, name: Str) -> Kind fails Problem {

@@ -121,11 +121,31 @@ test "two ditto marks don't hide the entry between them" {
     2024-01-05,client deposit,6,Bo,"
     2024-01-05,client deposit,7,Cy,"
     """
-  expect parse(text) fails BadLine { line: 3, .. }
+  expect complaint(text)
+    == "line 3: a quote opens here and closes on a later line, hiding an entry between them"
+}
+
+test "a stray quote can't turn the first entry into more headings" {
+  text = """
+    note,date,kind,amount,name,"
+    pipe 5",2024-01-05,client deposit,5,Ann,
+    """
+  expect parse(text) fails BadLine { line: 1, problem: :entry_in_quotes }
+}
+
+test "a note can run over several lines, or read like an entry on one" {
+  note = each(
+    "Flat 1, The Mews,\nHigh St, Ely, Cambs",
+    "repayment,\nof a loan",
+    "was 2024-01-05,repayment,5,,",
+  )
+  text = "date,kind,amount,name,note\n2024-01-05,client deposit,5,Ann,\"{note}\"\n"
+  expect parse(text).movements == [:deposit(1, 5)]
 }
 
 test "a bad header is refused" {
   expect complaint("") == "line 1: the header has no column named date"
+  expect complaint("2024-01-05,repayment,5,\n") == "line 1: the header has no column named date"
   expect complaint("date,kind,amount\n") == "line 1: the header has no column named name"
   expect parse("date,{each("date", "Date")},kind,amount,name\n") fails BadLine {
     problem: :not_csv(:duplicate_column),
