@@ -49,6 +49,27 @@ test "the firm owns the part of an asset that its repayment bought out" {
   expect rows.count(row => row == ["Flat", "(the firm)", "60.00", "75.00%"]) == 3
 }
 
+test "a client's row can't pass for the firm's, the total or another client's" {
+  history = statement_of([
+    (:client_deposit("Total"), 1),
+    (:client_deposit("(the firm)"), 2),
+    (:client_deposit("Ann Lee"), 3),
+    (:client_deposit("Ann\u{a0}Lee"), 4),
+    (:client_deposit("Bo\u{a0}Day"), 5),
+    (:firm_deposit, 6),
+  ])
+
+  expect rows_of(render(history)).last_items(7).map(row => row[..2].join(" ")) == [
+    `"Total" 1.00`,
+    `"(the firm)" 2.00`,
+    `"Ann Lee" 3.00`,
+    `"Ann\u{a0}Lee" 4.00`,
+    "Bo\u{a0}Day 5.00",
+    "(the firm) 6.00",
+    "Total 21.00",
+  ]
+}
+
 test "every figure in a report is the traced one, beside the right name" (drawn: List<Step>) {
   history = history_of(affordable(drawn))
   var expected: List<List<Text>> = [["Remaining in the account: {shown(history.balance)}"]]
