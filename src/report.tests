@@ -70,6 +70,46 @@ test "a client's row can't pass for the firm's, the total or another client's" {
   ]
 }
 
+const name_pieces: List<Text> = [
+  "A",
+  "Total",
+  "(the firm)",
+  "\"",
+  " ",
+  "\u{a0}",
+  "\u{200b}",
+  "\u{200e}",
+  "\u{202e}",
+  "\t",
+  "\u{1}",
+  `\u{200b}`,
+]
+
+// What a reader can make out of a printed line.
+fn as_seen(line: Str) -> Text { unicode.words(line.replace("\u{200b}", "")).join(" ") }
+
+test "no two rows of a table have labels that look the same" (
+  drawn: List<(u8, u8, u8)>,
+  are_assets: Bool,
+) {
+  var history = statement_of([(:firm_deposit, 1000)])
+  for (first, second, third) in drawn {
+    name = [first, second, third].map(pick => name_pieces.get(pick % 20) else "").join("")
+    if unicode.trim(name).is_empty() { continue }
+    history.add(entry(if are_assets { :purchase(name) } else { :client_deposit(name) }, 0.01))
+  }
+
+  for part in render(history).split_text("\n\n") {
+    // Only the figures have digits and a point.
+    var labels = Set<Text>()
+    for line in part.lines().filter(line => line.has('.')) {
+      label = as_seen(line).split(' ').filter(word => not word.has('.')).join(" ")
+      expect not label.is_empty() and not labels.has(label)
+      labels.add(label)
+    }
+  }
+}
+
 test "every figure in a report is the traced one, beside the right name" (drawn: List<Step>) {
   history = history_of(affordable(drawn))
   var expected: List<List<Text>> = [["Remaining in the account: {shown(history.balance)}"]]
