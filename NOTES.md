@@ -51,6 +51,9 @@
   to the firm, and then to the client who first deposited.
 - Names that differ only in case, or in the spaces around them, are the same client or asset. The
   first spelling is the one that's shown.
+- A name that would look blank in the report, or like another name, `Total` or `(the firm)`, is
+  shown in quotes with its invisible characters spelled out, as in `"Ann\u{a0}Lee"`. So is one that
+  starts with a quote. Letters of different alphabets that look alike aren't noticed.
 - Dates can't go backward, and entries of the same day count in the order that they're listed.
 - A name on a firm deposit, a repayment or a withdrawal is refused, since it wouldn't be followed.
 - An amount has at most two decimal places, and may have commas between its thousands. All the

@@ -1,5 +1,6 @@
 // Lays out the three methods' results for an accountant to read.
 import unicode { Align }
+import ./labels
 import ./ledger { Share }
 import ./money { Money }
 import ./statement { Statement }
@@ -7,26 +8,26 @@ import ./tracing { Method, Tracing }
 
 type Percent = Decimal(2)
 
-const firm_label = "(the firm)"
-
 // Compares each client's recovery under the methods, and then shows where each says the money went.
 pub fn render(history: Statement) -> Text {
   tracings = Method.all.map(method => tracing.follow(history, method))
+  clients = labels.of(history.clients())
+  assets = labels.of(history.assets())
 
   var sections: List<Text> = [
     "Remaining in the account: {figure(history.balance)}\n",
     heading("Recovery: money in the account, and in assets at cost")
-      + comparison(history, tracings),
+      + comparison(clients, tracings),
   ]
   for at, method in Method.all {
-    sections.push(heading(method.title) + whereabouts(history, tracings[at]))
-    if not history.assets().is_empty() { sections.push(asset_owners(history, tracings[at])) }
+    sections.push(heading(method.title) + whereabouts(clients, tracings[at]))
+    if not assets.is_empty() { sections.push(asset_owners(assets, clients, tracings[at])) }
   }
 
   sections.join("\n")
 }
 
-fn comparison(history: Statement, tracings: [Tracing]) -> Text {
+fn comparison(clients: [Text], tracings: [Tracing]) -> Text {
   // What a client paid in is the same under every method.
   paid_in = tracings[0].clients.map(share => share.paid_in)
 
@@ -36,34 +37,34 @@ fn comparison(history: Statement, tracings: [Tracing]) -> Text {
     totals.push(tracings[at].clients.sum(share => share.recovery()))
   }
 
-  for at, client in history.clients() {
+  for at, client in clients {
     var amounts: List<Money> = [paid_in[at]]
     for traced in tracings { amounts.push(traced.clients[at].recovery()) }
     rows.push(row(client, amounts))
   }
 
-  rows.push(row("Total", totals))
+  rows.push(row(labels.total, totals))
   table_of(rows, label_count: 1)
 }
 
-fn whereabouts(history: Statement, traced: Tracing) -> Text {
+fn whereabouts(clients: [Text], traced: Tracing) -> Text {
   var rows: List<List<Text>> = [["Owner", "Paid in", "In account", "In assets", "Spent"]]
   var totals = List<Money>.filled(4, 0)
-  for_each_owner(history, traced, (owner, share) => {
+  for_each_owner(clients, traced, (owner, share) => {
     amounts: List<Money> = [share.paid_in, share.in_account, share.in_assets(), share.spent]
     rows.push(row(owner, amounts))
     for column, amount in amounts { totals[column] += amount }
   })
 
-  rows.push(row("Total", totals))
+  rows.push(row(labels.total, totals))
   table_of(rows, label_count: 1)
 }
 
-fn asset_owners(history: Statement, traced: Tracing) -> Text {
+fn asset_owners(assets: [Text], clients: [Text], traced: Tracing) -> Text {
   var rows: List<List<Text>> = [["Asset", "Owner", "Stake", "Share"]]
-  for at, asset in history.assets() {
+  for at, asset in assets {
     cost = traced.firm.stakes[at] + traced.clients.sum(share => share.stakes[at])
-    for_each_owner(history, traced, (owner, share) => {
+    for_each_owner(clients, traced, (owner, share) => {
       stake = share.stakes[at]
       if stake > 0 {
         rows.push([asset, owner, figure(stake), percentage(stake, cost)])
@@ -75,9 +76,9 @@ fn asset_owners(history: Statement, traced: Tracing) -> Text {
 }
 
 // Visits the clients, and then the firm if it paid anything in.
-fn for_each_owner(history: Statement, traced: Tracing, visit: fn(Str, Share)) {
-  for at, client in history.clients() { visit(client, traced.clients[at]) }
-  if traced.firm.paid_in > 0 { visit(firm_label, traced.firm) }
+fn for_each_owner(clients: [Text], traced: Tracing, visit: fn(Str, Share)) {
+  for at, client in clients { visit(client, traced.clients[at]) }
+  if traced.firm.paid_in > 0 { visit(labels.the_firm, traced.firm) }
 }
 
 fn heading(title: Str) -> Text { "{title}\n{"-".repeat(title.size)}\n" }
