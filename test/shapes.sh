@@ -21,4 +21,9 @@ run() {
 }
 
 # A # stands for the round's number, and so makes a new asset each time.
-run "purchase,0.10,asset#" "repayment,0.10,"
+for outgoing in "withdrawal,0.10," "purchase,0.10,Flat" "purchase,0.10,asset#"; do
+  for incoming in "client deposit,0.10,client0" "firm deposit,0.10," \
+    "repayment,0.05," "repayment,0.10," "repayment,0.20,"; do
+    run "$outgoing" "$incoming"
+  done
+done
