@@ -68,9 +68,17 @@ fn Share.move_out(edit self, destination: Destination, amount: Money) {
 }
 
 // Has a share for each owner, by their numbers in the statement.
-pub type Ledger { pub readonly shares: List<Share>, pub readonly asset_count: Size }
+pub type Ledger {
+  pub readonly shares: List<Share>,
+  pub readonly asset_count: Size,
+  all_clients: Share,  // their total, so that a repayment can skip what's already been made good
+}
   claim @shares.size > firm
   claim every share in @shares { share.stakes.size == @asset_count }
+  claim @all_clients.stakes.size == @asset_count
+  claim every to: Destination {
+    @all_clients.at(to) == @shares[1..].sum(share => share.at(to))
+  }
 
 pub spec fn Ledger.balance(self) -> Money { @shares.sum(share => share.in_account) }
 
@@ -117,7 +125,7 @@ pub fn Ledger.new(owner_count: Size, asset_count: Size) -> Ledger {
   claim result.balance() == 0 and every to: Destination { result.total_at(to) == 0 }
 
   empty = Share { stakes: List.filled(asset_count, 0) }
-  Ledger { shares: List.filled(owner_count, empty), asset_count }
+  Ledger { shares: List.filled(owner_count, empty), asset_count, all_clients: empty }
 }
 
 // What each owner has in the account.
@@ -151,6 +159,7 @@ pub fn Ledger.deposit(edit self, owner: Size, amount: Amount) {
   }
 
   @shares[owner].pay_in(amount)
+  if owner != firm { @all_clients.pay_in(amount) }
 }
 
 // Charges an owner for their part of a withdrawal.
@@ -163,6 +172,7 @@ pub fn Ledger.charge(edit self, owner: Size, to: Destination, amount: Amount) {
   }
 
   @shares[owner].move_out(to, amount)
+  if owner != firm { @all_clients.move_out(to, amount) }
 }
 
 // Takes in a repayment, and returns how much of it went to each owner.
@@ -239,10 +249,10 @@ fn Ledger.make_good(edit self, to: Destination, limit: Amount) -> Amount {
   claim @has_taken_in(before, 0) and @has_favored_clients(before)
   claim @shares[firm].has_moved(before.shares[firm], to, result)
 
-  if limit == 0 { return 0 }
+  restored = min(limit, @all_clients.gone_to(to))
+  if restored == 0 { return 0 }
 
   losses = @shares[1..].map(share => share.gone_to(to))
-  restored = min(limit, losses.sum())
   parts = pro_rata.split(restored, losses)
   for at, part in parts {
     invariant @has_taken_in(before, 0)
@@ -268,4 +278,5 @@ fn Ledger.restore(edit self, client: Size, to: Destination, amount: Amount) {
 
   @shares[firm].move_out(to, amount)
   @shares[client].move_out(to, -amount)
+  @all_clients.move_out(to, -amount)
 }
