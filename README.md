@@ -46,10 +46,13 @@ The command exits with 1 for a bad statement, 2 for a bad argument or a file tha
 
 ## The library
 
-Add each `Entry` to a `Statement` (src/statement.stet), or read one with `statement_csv.parse`. Then
-`tracing.follow(history, method)` (src/tracing.stet) returns a `Share` for each client and one for
-the firm, with `paid_in`, `in_account`, `spent`, `stakes` and `recovery()`.
-[examples/library.stet](examples/library.stet) is a whole program that does this.
+In your own project, run `stet add THIS_FOLDER scope/trace_money`, with a scope of your choice, and
+write `import scope/trace_money`. [trace_money.stet](trace_money.stet) lists what it offers.
+
+Add each `Entry` to a `Statement`, or read one with `parse_csv`. Then `follow(history, method)`
+returns a `Share` for each client and one for the firm, with `paid_in`, `in_account`, `spent`,
+`stakes` and `recovery()`. [examples/library.stet](examples/library.stet) is a whole program that
+does this.
 
 ## What's proved, and what's only tested
 

@@ -1,7 +1,6 @@
 // Uses the library directly: Ann's money buys a yacht before Bo pays in.
 import time
-import ../src/statement { Entry, Statement }
-import ../src/tracing { Method }
+import ../trace_money { Entry, Method, Statement }
 
 fn main() {
   date = time.Date.of(2024, 1, 5) else panic("that's a date")
@@ -12,7 +11,7 @@ fn main() {
   history.add(Entry { date, kind: :withdrawal, amount: 70 })
 
   for method in Method.all {
-    traced = tracing.follow(history, method)
+    traced = trace_money.follow(history, method)
     for at, client in history.clients() {
       share = traced.clients[at]
       Console.print(

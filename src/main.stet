@@ -2,8 +2,8 @@
 import cli
 import io
 import system
+import ../trace_money
 import ./report
-import ./statement_csv
 
 // Traces whose money remains in a mixed client account, by three methods.
 data Options {
@@ -26,7 +26,7 @@ fn main() -> u8 {
   options = cli.read<Options>("trace-money") catch e { return cli.report(e) }
   bytes = read_all(options.statement) catch e { return complain(unreadable, "{e}") }
   text = bytes.utf8() else return complain(bad_statement, "the statement isn't UTF-8 text")
-  history = statement_csv.parse(text) catch e { return complain(bad_statement, e.text()) }
+  history = trace_money.parse_csv(text) catch e { return complain(bad_statement, e.text()) }
   io.write_stdout(report.render(history)) catch e {
     return complain(output_lost, "the report is incomplete: {e}")
   }

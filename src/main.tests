@@ -64,6 +64,6 @@ test "a damaged statement is refused or reported, and never panics" (position: u
   at = Int(position) % damaged.size
   if byte is some(other) { damaged[at] = other } else { damaged.truncate(at) }
 
-  history = statement_csv.parse(damaged.utf8_lossy()) catch _ { return }
+  history = trace_money.parse_csv(damaged.utf8_lossy()) catch _ { return }
   expect report.render(history).starts_with("Remaining in the account: ")
 }
