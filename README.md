@@ -76,6 +76,8 @@ These are proved for every statement that the library traces:
     What's left is the firm's.
   - A withdrawal moves owners' money from the account to where it went, and gives nobody anything
     back.
+- First in, first out leaves the last money to have come in. Whoever deposited any part of that
+  still has it, which settles every share of the account unless part of it came from a repayment.
 - Rolling charges each owner in proportion to what they held just before the withdrawal, to within a
   penny. So it never charges a client for one made before their deposit, even if they had deposited
   and lost money earlier.
@@ -85,7 +87,8 @@ These are proved for every statement that the library traces:
 
 These are only tested, by worked examples and against plain models on generated statements:
 
-- That first in, first out takes the oldest money.
+- Under first in, first out, the order in which a repayment's money queues among its owners, and
+  that each asset gets the money that was oldest when it was bought.
 - How the proportional method divides assets and spent money among the clients, and that the firm's
   unmarked deposit changes no single client's share under it.
 - Who gets an odd penny.

@@ -91,6 +91,29 @@ pub spec fn spares_later_deposits(clients: [Share], movements: [Movement]) -> Bo
   }
 }
 
+// How much of the last `amount` to come into the account was deposited by this owner.
+pub spec fn deposited_last(movements: [Movement], owner: Int, amount: Money) -> Money {
+  claim if amount <= 0 { result == 0 }
+
+  last = movements.last() else return 0
+  earlier = movements[..movements.size - 1]
+  match last {
+    :deposit(payer, paid) => deposited_last(earlier, owner, amount - paid)
+      + if payer == owner { max(min(paid, amount), 0) } else { 0 }
+    :repayment(paid) => deposited_last(earlier, owner, amount - paid)
+    :withdrawal(_, _) => deposited_last(earlier, owner, amount)
+  }
+}
+
+// The oldest money has left first, so the balance is the last money to have come in, and whoever
+// deposited part of that still has it. As the shares add up to the balance, this settles all of
+// them, but for the part of the balance that came from repayments.
+pub spec fn keeps_newest_deposits(books: Ledger, movements: [Movement]) -> Bool {
+  every owner, share in books.shares {
+    share.in_account >= deposited_last(movements, owner, balance_after(movements))
+  }
+}
+
 // The clients share what they have left in the account in proportion to what they paid in.
 pub spec fn shares_by_deposits(clients: [Share]) -> Bool {
   remainder = clients.sum(share => share.in_account.units)

@@ -4,8 +4,8 @@ import ./ledger { Ledger, Share }
 import ./proportional
 import ./rolling
 import ./rules {
-  client_ceiling, deposited, keeps_each_ceiling, shares_by_deposits, spares_later_deposits,
-  withdrawn,
+  client_ceiling, deposited, keeps_each_ceiling, keeps_newest_deposits, shares_by_deposits,
+  spares_later_deposits, withdrawn,
 }
 import ./statement { Statement, firm }
 import ./steps { is_reached }
@@ -48,6 +48,7 @@ pub fn follow(history: Statement, method: Method) -> Tracing {
   claim any books: Ledger {
     result.shows(books) and books.asset_count == history.assets().size and match method {
       :fifo => is_reached(books, history.movements, :any_holder)
+        and keeps_newest_deposits(books, history.movements)
       :proportional => proportional.is_reached_as_one_body(books, history.movements)
       :rolling => is_reached(books, history.movements, :pro_rata)
     }
