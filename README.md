@@ -83,14 +83,15 @@ These are proved for every statement that the library traces:
   and lost money earlier.
 - The proportional method takes rolling's steps with the clients as one body. The firm ends with
   what that leaves it, and the clients share the rest. They divide their part of the account by
-  their deposits, to within a penny.
+  their deposits, to within a penny, and their spent money to within two. So each client's recovery
+  is within two pennies of their proportion.
 
 These are only tested, by worked examples and against plain models on generated statements:
 
 - Under first in, first out, the order in which a repayment's money queues among its owners, and
   that each asset gets the money that was oldest when it was bought.
-- How the proportional method divides assets and spent money among the clients, and that the firm's
-  unmarked deposit changes no single client's share under it.
+- How the proportional method divides each asset among the clients, and that the firm's unmarked
+  deposit changes no single client's share under it.
 - Who gets an odd penny.
 - That rounding doesn't build up over a long run of withdrawals, in the account, in any asset or in
   spent money. Those tests hold each figure within two pennies of its exact value (four under the

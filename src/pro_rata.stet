@@ -7,6 +7,35 @@ pub spec fn is_proportional(part: Int, amount: Int, weight: Int, whole: Int) -> 
   if whole == 0 { part == 0 } else { (part - 1) * whole < amount * weight < (part + 1) * whole }
 }
 
+// The same, to within two pennies.
+pub spec fn is_nearly_proportional(part: Int, amount: Int, weight: Int, whole: Int) -> Bool {
+  if whole == 0 { part == 0 } else { (part - 2) * whole < amount * weight < (part + 2) * whole }
+}
+
+// A split by the parts of an earlier split has both of their errors, and no more.
+pub proof fn errors_add(
+  part: Int,
+  amount: Int,
+  first_part: Int,
+  first: Int,
+  weight: Int,
+  whole: Int,
+) {
+  require 0 <= amount <= first <= whole
+  require is_proportional(first_part, first, weight, whole),
+    is_proportional(part, amount, first_part, first)
+  claim is_nearly_proportional(part, amount, weight, whole)
+
+  if first > 0 {
+    prove (part - 1) * first * whole < amount * first_part * whole < (part + 1) * first * whole
+    prove amount * (first_part - 1) * whole
+      <= amount * first * weight
+      <= amount * (first_part + 1) * whole
+    prove amount * whole <= first * whole
+    prove (part - 2) * whole * first < amount * weight * first < (part + 2) * whole * first
+  }
+}
+
 // The parts add up to the amount, and each is in proportion to its weight and no larger than it.
 pub spec fn is_split(parts: [Amount], amount: Amount, weights: [Amount]) -> Bool {
   whole = weights.sum(weight => weight.units)

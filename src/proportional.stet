@@ -5,9 +5,11 @@
 // are first traced as one body, which bears each withdrawal with the firm by what each then holds.
 import ./ledger { Ledger, Share, position }
 import ./money { Amount, Money }
-import ./pro_rata { Series }
+import ./pro_rata { Series, errors_add, is_nearly_proportional, is_proportional }
 import ./rolling
-import ./rules { accounts_for, client_ceiling, deposited, shares_by_deposits, withdrawn }
+import ./rules {
+  accounts_for, client_ceiling, deposited, loses_by_deposits, shares_by_deposits, withdrawn,
+}
 import ./statement { Destination, Movement, balance_after, firm }
 import ./steps { is_reached }
 
@@ -41,6 +43,7 @@ pub fn follow(movements: [Movement], owner_count: Size, asset_count: Size) -> Le
   claim result.shares.size == owner_count and result.asset_count == asset_count
   claim accounts_for(result, movements)
   claim shares_by_deposits(result.shares[1..])
+  claim loses_by_deposits(result.shares[1..])
   claim is_reached_as_one_body(result, movements)
 
   (pooled_movements, deposits) = pool(movements, owner_count)
@@ -52,6 +55,8 @@ pub fn follow(movements: [Movement], owner_count: Size, asset_count: Size) -> Le
   prove books.shares[1..].map(share => share.paid_in) == deposits[1..]
   prove books.shares[1..].sum(share => share.paid_in.units)
     == deposits.sum(deposit => deposit.units)
+  prove books.lost_to(:spent) == pooled.shares[body].spent
+  prove books.shares[1..].sum(share => share.spent.units) == pooled.shares[body].spent.units
   books
 }
 
@@ -97,13 +102,46 @@ fn share_out(whole: Share, deposits: [Amount]) -> Ledger {
   claim every to: Destination { result.total_at(to) == whole.at(to) }
   claim every owner, share in result.shares { share.paid_in == deposits[owner] }
   claim pro_rata.is_split(result.holdings(), whole.in_account, deposits)
+  claim every owner, share in result.shares {
+    is_nearly_proportional(
+      share.spent.units,
+      whole.spent.units,
+      deposits[owner].units,
+      whole.paid_in.units,
+    )
+  }
 
   remainders = pro_rata.split(whole.in_account, deposits)
   losses = List<Amount>.filled_by(deposits.size, owner => deposits[owner] - remainders[owner])
 
   var books = Ledger.new(deposits.size, whole.stakes.size)
   deposit_each(edit books, losses)
+  spec lost = whole.paid_in - whole.in_account
+  prove books.balance() == lost
+  prove every owner, loss in losses {
+    is_proportional(loss.units, lost.units, deposits[owner].units, whole.paid_in.units)
+  }
+
+  prove every share in books.shares { share.spent == 0 }
   withdraw_all(edit books, whole)
+  prove every owner, share in books.shares {
+    is_nearly_proportional(
+      share.spent.units,
+      whole.spent.units,
+      deposits[owner].units,
+      whole.paid_in.units,
+    )
+  } by {
+    errors_add(
+      share.spent.units,
+      whole.spent.units,
+      losses[owner].units,
+      lost.units,
+      deposits[owner].units,
+      whole.paid_in.units,
+    )
+  }
+
   deposit_each(edit books, remainders)
   books
 }
@@ -127,7 +165,9 @@ fn deposit_each(edit books: Ledger, amounts: [Amount]) {
 }
 
 spec fn has_paid(share: Share, before: Share, amount: Amount) -> Bool {
-  share.paid_in == before.paid_in + amount and share.in_account == before.in_account + amount
+  share.paid_in == before.paid_in + amount
+    and share.in_account == before.in_account + amount
+    and share.spent == before.spent
 }
 
 // Charges the owners, in proportion, for all that left the account from this share.
@@ -139,6 +179,7 @@ fn withdraw_all(edit books: Ledger, share: Share) {
   claim books.balance() == before.balance() - (share.paid_in - share.in_account)
   claim every to: Destination { books.total_at(to) == before.total_at(to) + share.at(to) }
   claim every i in 0..books.shares.size { books.shares[i].paid_in == before.shares[i].paid_in }
+  claim has_shared_spending(before, books, share.spent)
 
   var series = Series.new(books.shares.size)
   for done, destination in books.destinations() {
@@ -147,7 +188,22 @@ fn withdraw_all(edit books: Ledger, share: Share) {
       books.total_at(to) == before.total_at(to) + if position(to) < done { share.at(to) } else { 0 }
     }
 
+    invariant if done == 0 {
+      books == before
+    } else {
+      has_shared_spending(before, books, share.spent)
+    }
+
     rolling.withdraw(edit books, edit series, destination, share.gone_to(destination))
+  }
+}
+
+// Each owner has spent their proportion of the amount, by what they held before.
+spec fn has_shared_spending(before: Ledger, after: Ledger, amount: Money) -> Bool {
+  after.shares.size == before.shares.size and every owner, share in after.shares {
+    was = before.shares[owner]
+    part = share.at(:spent) - was.at(:spent)
+    is_proportional(part.units, amount.units, was.in_account.units, before.balance().units)
   }
 }
 

@@ -2,7 +2,7 @@
 // this module.
 import ./ledger { Ledger, Share }
 import ./money { Money }
-import ./pro_rata { is_proportional }
+import ./pro_rata { is_nearly_proportional, is_proportional }
 import ./statement { Destination, Movement, balance_after, firm }
 
 pub spec fn deposited(movements: [Movement], owner: Int) -> Money {
@@ -120,5 +120,15 @@ pub spec fn shares_by_deposits(clients: [Share]) -> Bool {
   paid_in = clients.sum(share => share.paid_in.units)
   every share in clients {
     is_proportional(share.in_account.units, remainder, share.paid_in.units, paid_in)
+  }
+}
+
+// The clients bear their spent money in proportion to what they paid in. A recovery is all the
+// rest, so it's in proportion too.
+pub spec fn loses_by_deposits(clients: [Share]) -> Bool {
+  spent = clients.sum(share => share.spent.units)
+  paid_in = clients.sum(share => share.paid_in.units)
+  every share in clients {
+    is_nearly_proportional(share.spent.units, spent, share.paid_in.units, paid_in)
   }
 }

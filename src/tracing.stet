@@ -4,8 +4,8 @@ import ./ledger { Ledger, Share }
 import ./proportional
 import ./rolling
 import ./rules {
-  client_ceiling, deposited, keeps_each_ceiling, keeps_newest_deposits, shares_by_deposits,
-  spares_later_deposits, withdrawn,
+  client_ceiling, deposited, keeps_each_ceiling, keeps_newest_deposits, loses_by_deposits,
+  shares_by_deposits, spares_later_deposits, withdrawn,
 }
 import ./statement { Statement, firm }
 import ./steps { is_reached }
@@ -56,6 +56,7 @@ pub fn follow(history: Statement, method: Method) -> Tracing {
 
   claim if method is :rolling { spares_later_deposits(result.clients, history.movements) }
   claim if method is :proportional { shares_by_deposits(result.clients) }
+  claim if method is :proportional { loses_by_deposits(result.clients) }
 
   owner_count = history.clients().size + 1
   asset_count = history.assets().size
