@@ -1,10 +1,8 @@
 // First in, first out (the rule in Clayton's Case): the oldest money leaves first.
 import ./ledger { Ledger }
 import ./money { Amount, Money }
-import ./queue {
-  Lot, enqueue, has_grown, held, held_last, is_in_order, is_queue_of, is_tail_of, total,
-}
-import ./rules { accounts_for, deposited_last, keeps_each_ceiling, keeps_newest_deposits }
+import ./queue { Lot, enqueue, has_grown, held, is_in_order, is_queue_of, is_tail_of }
+import ./rules { accounts_for, keeps_each_ceiling, keeps_newest_deposits }
 import ./statement { Destination, Movement, balance_after, firm }
 import ./steps { is_reached, is_withdrawal, reach_next }
 
@@ -19,6 +17,7 @@ pub fn follow(movements: [Movement], owner_count: Size, asset_count: Size) -> Le
 
   var books = Ledger.new(owner_count, asset_count), lots = Deque<Lot>()
   for at, movement in movements {
+    // The claims hold of the statement so far, and the queue agrees with both it and the books.
     invariant accounts_for(books, movements[..at])
     invariant keeps_each_ceiling(books.shares[1..], movements[..at])
     invariant is_reached(books, movements[..at], :any_holder)
@@ -35,21 +34,8 @@ pub fn follow(movements: [Movement], owner_count: Size, asset_count: Size) -> Le
       :withdrawal(to, amount) => withdraw(edit books, edit lots, to, amount)
     }
 
-    prove every owner: Int, amount: Money {
-      if amount <= total(lots.items()) {
-        deposited_last(movements[..at + 1], owner, amount) <= held_last(lots.items(), owner, amount)
-      }
-    } by {
-      unfold deposited_last(movements[..at + 1], owner, amount) 1
-    }
-
     // This movement was one more allowed step.
     proof reach_next(before, books, movements, at, :any_holder)
-  }
-
-  prove every owner in 0..owner_count {
-    deposited_last(movements, owner, balance_after(movements))
-      <= held_last(lots.items(), owner, balance_after(movements))
   }
 
   books

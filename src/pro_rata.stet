@@ -25,15 +25,6 @@ pub proof fn errors_add(
   require is_proportional(first_part, first, weight, whole),
     is_proportional(part, amount, first_part, first)
   claim is_nearly_proportional(part, amount, weight, whole)
-
-  if first > 0 {
-    prove (part - 1) * first * whole < amount * first_part * whole < (part + 1) * first * whole
-    prove amount * (first_part - 1) * whole
-      <= amount * first * weight
-      <= amount * (first_part + 1) * whole
-    prove amount * whole <= first * whole
-    prove (part - 2) * whole * first < amount * weight * first < (part + 2) * whole * first
-  }
 }
 
 // The parts add up to the amount, and each is in proportion to its weight and no larger than it.

@@ -122,7 +122,6 @@ fn share_out(whole: Share, deposits: [Amount]) -> Ledger {
     is_proportional(loss.units, lost.units, deposits[owner].units, whole.paid_in.units)
   }
 
-  prove every share in books.shares { share.spent == 0 }
   withdraw_all(edit books, whole)
   prove every owner, share in books.shares {
     is_nearly_proportional(

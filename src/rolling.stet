@@ -17,6 +17,7 @@ pub fn follow(movements: [Movement], owner_count: Size, asset_count: Size) -> Le
 
   var books = Ledger.new(owner_count, asset_count), series = Series.new(owner_count)
   for at, movement in movements {
+    // Each claim holds of the statement so far.
     invariant books.shares.size == owner_count and books.asset_count == asset_count
     invariant accounts_for(books, movements[..at])
     invariant keeps_each_ceiling(books.shares[1..], movements[..at])
