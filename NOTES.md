@@ -15,14 +15,25 @@
    none of them. Every withdrawal is either spent or buys an asset, and an asset counts at its cost.
    A statement that overdraws is refused, since a later deposit would have to pay for an earlier
    withdrawal.
-5. **Must everyone hold whole pennies after every entry?** They do now, which leaves two ways for
-   rounding to add up, each by under a penny at a time. Keeping fractions until the report would
-   close both, but a figure could then move by a penny at an entry that doesn't touch it.
+5. **Must everyone hold whole pennies after every entry?** They do now, so rounding can add up, by
+   under a penny at a time. Keeping fractions until the report would stop that, but a figure could
+   then move by a penny at an entry that doesn't touch it. Three ways are known:
    - A repayment is rounded by itself. If Ann has lost 600.00 and Bo 400.00, a hundred repayments of
-     0.01 all go to Ann, except under the proportional method.
+     0.01 all go to Ann, except under the proportional method. With 200 clients and 120 repayments
+     of 10,000.00, the worst figure was out by 0.53.
    - A withdrawal that empties the account, or nearly, has to take whatever rounding left there. If
      that happens again and again, for different assets in turn, an owner can end with too much of
      one and too little of another.
+   - If the same amounts repeat and keep buying new assets, rounding in those can shift the spent
+     money, and so a recovery, even in a full account. Rule 6 leaves no room to correct it. In one
+     test it reaches 0.32 after 5,000 entries.
+6. **Under first in, first out, who loses restored money first?** One repayment restores everyone at
+   once, so no part of it is the oldest. It queues by the order of the clients' first deposits, with
+   the firm's part last. So if Ann and Bo each get back 100.00 and then 100.00 is spent, Ann loses
+   all of hers and Bo none. The alternative is to charge a repayment's owners in proportion.
+7. **Are "Ann Lee" with one space, two spaces or a no-break space the same client?** They're traced
+   as different clients now, as are names that differ by an invisible character, and the report
+   puts them in quotes. The alternative is to merge them.
 
 ## Rules that must always hold
 
@@ -42,8 +53,7 @@
   it buys out their stakes in the assets at cost, oldest asset first. What's left is the firm's.
 - The firm takes over each loss or stake that it repays, so its row in the report shows them.
 - A repayment covers only losses that came before it, and restored money can be lost again.
-- Under first in, first out, restored money is as young as its repayment. It queues by the order of
-  the clients' first deposits, with the firm's part last.
+- Under first in, first out, restored money is as young as its repayment (see question 6).
 - Under the proportional method, a client shares in an asset that was bought before their deposit.
 - Every share is a whole number of pennies. In one split, such as a repayment's, the odd pennies go
   to the largest remainders. Over a run of withdrawals, they're charged to the owners whom rounding

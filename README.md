@@ -29,8 +29,9 @@ each method, where each owner's money went and who owns what share of each asset
     Total   60,000.00            33,000.00     33,000.00  33,000.00
 
 A statement is a UTF-8 CSV file (or `-` for standard input) with the columns `date` (2024-03-31),
-`kind`, `amount` (1234.50, more than 0) and `name`. Other columns are ignored. It starts from an empty
-account, so enter an opening balance as its owners' deposits. Entries go in the order they happened.
+`kind`, `amount` (1234.50, more than 0) and `name`. Other columns are ignored. It starts from an
+empty account, so enter an opening balance as its owners' deposits. Entries go in the order they
+happened.
 
 | kind | name | What it is |
 |-|-|-|
@@ -41,8 +42,10 @@ account, so enter an opening balance as its owners' deposits. Entries go in the 
 | `purchase` | the asset | A withdrawal pays for an asset, or for part of one. |
 
 The command exits with 1 for a bad statement, 2 for a bad argument or a file that it can't read, and
-3 if it can't write the report. Its time grows with clients times withdrawals: 1,000 clients and
-50,000 entries take under a second, and 10,000 clients and 300,000 entries take about 45 seconds.
+3 if it can't write the report. Its time grows with clients times withdrawals and repayments: 1,000
+clients and 50,000 entries take about a second, and 10,000 clients and 300,000 entries take about 45
+seconds. The report and its memory grow with clients times assets: 5,000 clients and 2,000 assets
+make 110 MB of report, and need 730 MB.
 
 ## The library
 
@@ -93,10 +96,10 @@ These are only tested, by worked examples and against plain models on generated 
 - How the proportional method divides each asset among the clients, and that the firm's unmarked
   deposit changes no single client's share under it.
 - Who gets an odd penny.
-- That rounding doesn't build up over a long run of withdrawals, in the account, in any asset or in
-  spent money. Those tests hold each figure within two pennies of its exact value (four under the
-  proportional method). It can build up over many repayments, or if the account is emptied again and
-  again: see question 5 in NOTES.md.
+- That rounding doesn't build up over a long run of withdrawals that go to spent money and a few
+  assets. Those tests hold each figure within two pennies of its exact value (four under the
+  proportional method). It can build up over many repayments, if the account is emptied again and
+  again, or if new assets keep being bought: see question 5 in NOTES.md.
 
 Which spellings of a name match, reading the CSV and laying out the report are only tested. The
 proofs cover calls that return. That tracing never overdraws an owner or overflows isn't proved.

@@ -35,6 +35,13 @@ test "first in, first out queues a repayment as new money, with the firm's part 
   expect traced.in_account() == [30, 0] and traced.firm.in_account == 30
 }
 
+// See question 6 in NOTES.md.
+test "first in, first out spends one client's part of a repayment before the next client's" {
+  history =
+    statement_of([(ann, 100), (bo, 100), (:withdrawal, 200), (:repayment, 200), (:withdrawal, 100)])
+  expect follow(history, :fifo).in_account() == [0, 100]
+}
+
 test "proportional shares the remainder, the assets and the loss by deposits, whatever their dates" {
   traced = follow(yacht_case(), :proportional)
   expect traced.in_account() == [16.67, 50, 33.33]
@@ -124,6 +131,24 @@ test "proportional doesn't give the firm the odd penny of every installment on a
 
   traced = follow(history, :proportional)
   expect traced.stakes() == [[3003]] and traced.firm.stakes == [3003]
+}
+
+// Exactly, Ann would have spent 55,280.32. See question 5 in NOTES.md.
+test "rounding can build up when new assets keep being bought, though the account stays full" {
+  var history = statement_of([(ann, 545.12), (bo, 306.28)])
+  for round in 0..1000 {
+    asset = Kind.purchase("Plot {round}")
+    entries: List<(Kind, Amount)> = [
+      (ann, 136.28),
+      (bo, 76.57),
+      (asset, 45.88),
+      (:withdrawal, 86.34),
+      (asset, 80.63),
+    ]
+    for (kind, amount) in entries { history.add(entry(kind, amount)) }
+  }
+
+  expect follow(history, :rolling).spent() == [55_280, 31_060]
 }
 
 test "a firm's deposit restores client money only if it's marked as a repayment" {

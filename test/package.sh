@@ -9,6 +9,7 @@ trap 'rm -rf "$project"' EXIT
 stet new "$project" tool empty > /dev/null
 cd "$project"
 stet add "$library" acme/trace_money
-sed 's|^import ../trace_money|import acme/trace_money|' "$library/examples/library.stet" > src/main.stet
+sed 's|^import ../trace_money|import acme/trace_money|' "$library/examples/library.stet" \
+  > src/main.stet
 stet run src/main.stet > printed
 grep -qx 'Rolling: Ann has 20.00, and 60.00 of the yacht' printed
