@@ -43,8 +43,8 @@ happened.
 
 The command exits with 1 for a bad statement, 2 for a bad argument or a file that it can't read, and
 3 if it can't write the report. Its time grows with clients times withdrawals and repayments: 1,000
-clients and 50,000 entries take about a second, and 10,000 clients and 300,000 entries take about 45
-seconds. The report and its memory grow with clients times assets: 5,000 clients and 2,000 assets
+clients and 50,000 entries take about a second, and 10,000 clients and 300,000 entries take about a
+minute. The report and its memory grow with clients times assets: 5,000 clients and 2,000 assets
 make 110 MB of report, and need 730 MB.
 
 ## The library
