@@ -7,8 +7,8 @@ command `trace-money`, work out whose money remains and where the rest went, by 
 - **Proportional:** the clients share what's left, and the assets, by what each paid in.
 - **Rolling:** every withdrawal reduces all the present owners by what each then holds.
 
-[NOTES.md](NOTES.md) has the choices that were made where the spec is silent. Read its open
-questions before you rely on a figure.
+[NOTES.md](NOTES.md) has the rules that apply where the spec is silent. Read them before you rely on
+a figure.
 
 ## The command
 
@@ -98,9 +98,23 @@ These are only tested, by worked examples and against plain models on generated 
 - Who gets an odd penny.
 - That rounding doesn't build up over a long run of withdrawals that go to spent money and a few
   assets. Those tests hold each figure within two pennies of its exact value (four under the
-  proportional method). It can build up over many repayments, if the account is emptied again and
-  again, or if new assets keep being bought: see question 5 in NOTES.md.
+  proportional method). The next section says where it can build up.
 
 Which spellings of a name match, reading the CSV and laying out the report are only tested. The
 proofs cover calls that return. That tracing never overdraws an owner or overflows isn't proved.
 It's tested up to the largest amounts and checked on every call, and a fault would stop the program.
+
+## Where rounding can build up
+
+Everyone holds whole pennies after every entry, so rounding can add up, by under a penny at a time.
+Three ways are known:
+
+- A repayment is rounded by itself. If Ann has lost 600.00 and Bo 400.00, a hundred repayments of
+  0.01 all go to Ann, except under the proportional method. With 200 clients and 120 repayments of
+  10,000.00, the worst figure was out by 0.53.
+- A withdrawal that empties the account, or nearly, has to take whatever rounding left there. If
+  that happens again and again, for different assets in turn, an owner can end with too much of one
+  and too little of another.
+- If the same amounts repeat and keep buying new assets, rounding in those can shift the spent
+  money, and so a recovery, even in a full account. Charging each withdrawal to within a penny
+  leaves no room to correct it. In one test it reaches 0.32 after 5,000 entries.

@@ -133,7 +133,7 @@ test "proportional doesn't give the firm the odd penny of every installment on a
   expect traced.stakes() == [[3003]] and traced.firm.stakes == [3003]
 }
 
-// Exactly, Ann would have spent 55,280.32. See question 5 in NOTES.md.
+// Exactly, Ann would have spent 55,280.32. README.md says where rounding can build up.
 test "rounding can build up when new assets keep being bought, though the account stays full" {
   var history = statement_of([(ann, 545.12), (bo, 306.28)])
   for round in 0..1000 {
