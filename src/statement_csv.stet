@@ -78,11 +78,18 @@ fn parse_header(row: [Text]) -> Columns fails Problem {
 }
 
 fn find_column(headings: [Text], name: Str) -> Size fails Problem {
+  claim succeeds == (headings.count(heading => heading == name) == 1)
+
   if headings.count(heading => heading == name) > 1 { fail :not_csv(:duplicate_column) }
   headings.find_where(heading => heading == name) else fail :missing_column(name)
 }
 
 fn add_row(edit history: Statement, row: [Text], columns: Columns) fails Problem {
+  // A row with anything in it is either traced or refused.
+  claim if succeeds and row.any(cell => not cell.is_blank()) {
+    history.movements.size == old history.movements.size + 1
+  }
+
   if row.size != columns.count { fail :not_csv(:wrong_cell_count) }
   if entries_in(row) > 1 { fail :entry_in_quotes }
 

@@ -153,6 +153,34 @@ test "a bad header is refused" {
   }
 }
 
+test "a header that repeats any of the four columns is refused, wherever it does" {
+  var headings: List<Text> = ["date", "kind", "amount", "name"]
+  repeated = headings[each(0..4)]
+  headings.insert(each(0..=4), each(repeated, " {repeated.upper_ascii()} "))
+  expect parse(text_of([headings])) fails BadLine { line: 1, problem: :not_csv(:duplicate_column) }
+}
+
+test "a row that lacks its date, its kind or its amount is refused" {
+  start = header + "2024-01-05,client deposit,100.00,Ann\n"
+  expect parse(start + ",client deposit,50.00,Bo") fails BadLine { line: 3, problem: :bad_date }
+  expect parse(start + "2024-01-06,,50.00,") fails BadLine { line: 3, problem: :bad_kind }
+  expect parse(start + "2024-01-06,withdrawal,,") fails BadLine { line: 3, problem: :bad_amount }
+}
+
+test "whichever of a row's cells are blank, it's skipped only if they all are" {
+  blank = each("", " ")
+  cells = ["2024-01-05", "client deposit", "5", "Ann", "rent"].map(cell => each(cell, blank))
+  text = "date,kind,amount,name,note\n{cells.join(",")}\n"
+
+  if cells.all(cell => cell == blank) {
+    expect parse(text) == Statement.new()
+  } else if cells[..4].all(cell => cell != blank) {
+    expect parse(text).movements == [:deposit(1, 5)]
+  } else {
+    expect parse(text) fails BadLine { line: 2, .. }
+  }
+}
+
 test "a bad entry is refused with its line" {
   start = header + "2024-01-05,client deposit,100,Ann\n\n"
   expect complaint(start + "2024-02-30,withdrawal,1,")
