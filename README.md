@@ -31,7 +31,8 @@ each method, where each owner's money went and who owns what share of each asset
 A statement is a UTF-8 CSV file (or `-` for standard input) with the columns `date` (2024-03-31),
 `kind`, `amount` (1234.50, more than 0) and `name`. Other columns are ignored. It starts from an
 empty account, so enter an opening balance as its owners' deposits. Entries go in the order they
-happened.
+happened. Names that differ only in case, spacing or invisible characters are the same client or
+asset.
 
 | kind | name | What it is |
 |-|-|-|

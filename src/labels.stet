@@ -1,14 +1,15 @@
 // Shows names so that a reader can tell a report's rows apart.
 import unicode
+import ./names { key_of }
 
 pub const the_firm = "(the firm)"
 pub const total = "Total"
 
-// Returns each name as it is, unless it would look blank, or like another name or one of the labels
-// above. Such a name is put in quotes, with its invisible characters spelled out.
+// Returns each name as it is, unless it would look like another name or one of the labels above.
+// Such a name is put in quotes, with its invisible characters spelled out.
 pub fn of(names: [Text]) -> List<Text> {
   var uses = Map<Text, Int>()
-  for label in ["", the_firm, total] { uses.increment(look_of(label)) }
+  for label in [the_firm, total] { uses.increment(look_of(label)) }
   for name in names { uses.increment(look_of(name)) }
 
   names.map(name => {
@@ -18,14 +19,7 @@ pub fn of(names: [Text]) -> List<Text> {
 }
 
 // What a reader can make out of a name in a table.
-fn look_of(name: Str) -> Text {
-  var visible = ""
-  for char in unicode.format_table([[name]], []).chars {
-    if not unicode.is_default_ignorable(char) { visible.push_char(char) }
-  }
-
-  unicode.name_key(unicode.words(visible).join(" "))
-}
+fn look_of(name: Str) -> Text { key_of(unicode.format_table([[name]], [])) }
 
 fn spelled_out(name: Str) -> Text {
   var spelled = "", previous = ' '

@@ -37,6 +37,34 @@ test "a name can't add a line to the report or control the terminal" with scenar
   })
 }
 
+test "names that only look the same share one row" with scenarios {
+  with_tool(() => {
+    input = header + """
+      2024-01-05,client deposit,100.00,Ann Lee
+      2024-01-12,client deposit,100.00,Ann  Lee
+      2024-01-19,client deposit,100.00,ann\u{a0}lee
+      2024-01-26,client deposit,200.00,AnnLee
+      2024-02-02,client deposit,400.00,Ann Lee \u{200b}
+      2024-02-09,client deposit,100.00,Ann\tLee
+      2024-02-16,purchase,250.00,Flat 2
+      2024-02-23,purchase,250.00,Flat\u{a0} 2
+      """
+    expect run_command("-", input: input).stdout.contains("""
+      Owner     Paid in  In account  In assets  Spent
+      Ann Lee    800.00      500.00     300.00   0.00
+      AnnLee     200.00        0.00     200.00   0.00
+      Total    1,000.00      500.00     500.00   0.00
+
+      Asset   Owner     Stake   Share
+      Flat 2  Ann Lee  300.00  60.00%
+      Flat 2  AnnLee   200.00  40.00%
+      """)
+
+    nameless = run_command("-", input: header + "2024-01-06,client deposit,50.00,\u{200b}\n")
+    expect nameless.exit_code == 1 and nameless.stderr.contains("has to name its client")
+  })
+}
+
 test "a bad statement exits with 1, and prints no report" with scenarios {
   with_tool(() => {
     expect run_command("-", input: header + "2024-01-05,withdrawal,5,\n") == CommandResult {

@@ -57,17 +57,27 @@ test "a client's row can't pass for the firm's, the total or another client's" {
     (:client_deposit("Ann\u{a0}Lee"), 4),
     (:client_deposit("Bo\u{a0}Day"), 5),
     (:firm_deposit, 6),
+    (:client_deposit("Cy\tFox"), 7),
+    (:client_deposit("Cy\u{fffd}Fox"), 8),
   ])
 
-  expect rows_of(render(history)).last_items(7).map(row => row[..2].join(" ")) == [
+  // A table shows a tab as U+FFFD.
+  expect rows_of(render(history)).last_items(8).map(row => row[..2].join(" ")) == [
     `"Total" 1.00`,
     `"(the firm)" 2.00`,
-    `"Ann Lee" 3.00`,
-    `"Ann\u{a0}Lee" 4.00`,
+    "Ann Lee 7.00",
     "Bo\u{a0}Day 5.00",
+    `"Cy\u{9}Fox" 7.00`,
+    "\"Cy\u{fffd}Fox\" 8.00",
     "(the firm) 6.00",
-    "Total 21.00",
+    "Total 36.00",
   ]
+}
+
+test "an invisible character doesn't let a client pass for the total" {
+  history = statement_of([(:client_deposit("To\u{ad}tal"), 1), (:client_deposit("Total"), 2)])
+  expect rows_of(render(history)).last_items(2).map(row => row[..2].join(" "))
+    == [`"To\u{ad}tal" 3.00`, "Total 3.00"]
 }
 
 const name_pieces: List<Text> = [
@@ -95,8 +105,12 @@ test "no two rows of a table have labels that look the same" (
   var history = statement_of([(:firm_deposit, 1000)])
   for (first, second, third) in drawn {
     name = [first, second, third].map(pick => name_pieces.get(pick % 20) else "").join("")
-    if unicode.trim(name).is_empty() { continue }
-    history.add(entry(if are_assets { :purchase(name) } else { :client_deposit(name) }, 0.01))
+    named = entry(if are_assets { :purchase(name) } else { :client_deposit(name) }, 0.01)
+    if name.bytes.any(byte => byte.is_letter() or byte == '"') {
+      history.add(named)
+    } else {
+      expect history.add(named) fails :no_name
+    }
   }
 
   for part in render(history).split_text("\n\n") {

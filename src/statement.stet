@@ -3,6 +3,7 @@
 import time
 import unicode
 import ./money { Amount, Money }
+import ./names { key_of }
 
 // One line of the bank statement.
 pub data Entry { date: time.Date, kind: Kind, amount: Money }
@@ -49,11 +50,9 @@ pub type Movement =
 
 // Numbers the names in the order that they first appear, and keeps the first spelling of each.
 type Register { names: List<Text> = [], numbers: Map<Text, Size> = Map() }
-  claim every key, number in @numbers {
-    number < @names.size and unicode.name_key(@names[number]) == key
-  }
+  claim every key, number in @numbers { number < @names.size and key_of(@names[number]) == key }
 
-  claim every number, name in @names { @numbers.get(unicode.name_key(name)) == number }
+  claim every number, name in @names { @numbers.get(key_of(name)) == number }
 
 fn Register.number(edit self, name: Str) -> Size fails Refusal {
   claim fails == is_nameless(name)
@@ -61,7 +60,7 @@ fn Register.number(edit self, name: Str) -> Size fails Refusal {
   claim if fails { identical(self, old self) }
 
   spelling = unicode.trim(name)
-  key = unicode.name_key(spelling)
+  key = key_of(spelling)
   if key.is_empty() { fail :no_name }
   if @numbers.get(key) is some(known) { return known }
 
@@ -71,16 +70,14 @@ fn Register.number(edit self, name: Str) -> Size fails Refusal {
   number
 }
 
-spec fn is_nameless(name: Str) -> Bool { unicode.name_key(unicode.trim(name)).is_empty() }
+spec fn is_nameless(name: Str) -> Bool { key_of(unicode.trim(name)).is_empty() }
 
 // The name matches the one at this position and no other. The list is as it was before, unless the
 // name is new and has been added at its end.
 spec fn is_listed_at(names: [Text], before: [Text], position: Int, name: Str) -> Bool {
   spelling = unicode.trim(name)
   0 <= position < names.size
-    and (every at, listed in names {
-      (unicode.name_key(listed) == unicode.name_key(spelling)) == (at == position)
-    })
+    and (every at, listed in names { (key_of(listed) == key_of(spelling)) == (at == position) })
     and if position < before.size {
       names == before
     } else {

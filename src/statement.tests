@@ -1,3 +1,5 @@
+import random
+
 fn on(day: Int, kind: Kind, amount: Money) -> Entry {
   Entry { date: time.Date.of(2024, 3, day) else panic("a day in March"), kind, amount }
 }
@@ -36,6 +38,80 @@ test "how an accent is typed doesn't matter, but the accent and the spaces withi
   }
 
   expect statement.clients() == ["Zoë", "Zoe", "Ann Lee", "AnnLee", "Ann"]
+}
+
+const spaces: List<Text> = [" ", "\t", "\n", "\r\n", "\u{85}", "\u{a0}", "\u{202f}", "\u{3000}"]
+
+const unseen: List<Text> = [
+  "\u{200b}",
+  "\u{ad}",
+  "\u{200e}",
+  "\u{202e}",
+  "\u{2060}",
+  "\u{fe0f}",
+  "\u{feff}",
+  "\u{0}",
+]
+
+// Enters each name as a client and as an asset.
+fn statement_naming(spellings: [Text]) -> Statement {
+  var statement = Statement.new()
+  for name in spellings {
+    statement.add(on(1, :client_deposit(name), 2))
+    statement.add(on(1, :purchase(name), 1))
+  }
+
+  statement
+}
+
+test "any run of white space between words is one space, and the first spelling is kept" {
+  first = "Ann{each(spaces)}{each("", " ", "\u{200b} ")}Lee"
+  statement = statement_naming([first, "AnnLee", "Ann Lee"])
+  expect statement.clients() == [first, "AnnLee"] and statement.assets() == [first, "AnnLee"]
+  expect statement.movements[4..] == statement.movements[..2]
+}
+
+test "a character that shows nothing is ignored anywhere, and doesn't divide words" {
+  hidden = each(unseen)
+  statement =
+    statement_naming(["Zoë", "Zoe{hidden}\u{308}", "{hidden} Z{hidden}oë {hidden}", "Z oë"])
+  expect statement.clients() == ["Zoë", "Z oë"] and statement.assets() == ["Zoë", "Z oë"]
+}
+
+test "a name with nothing to see is no name" {
+  name = each(unseen) + each("", " ", "\u{a0}\u{ad}")
+  var statement = statement_naming(["Ann"])
+  expect statement.add(on(1, each(Kind.client_deposit(name), :purchase(name)), 1)) fails :no_name
+  expect statement == statement_naming(["Ann"])
+}
+
+// Spells a name with other white space, and with unseen characters among its own.
+fn disguised(name: Str, edit rng: random.Rng) -> Text {
+  var spelled = ""
+  for char in " {name} ".chars {
+    for _ in 0..=(if char == ' ' { rng.below(3) } else { 0 }) {
+      if char == ' ' {
+        spelled.add(spaces[rng.below(spaces.size)])
+      } else {
+        spelled.push_char(char)
+      }
+
+      if rng.below(3) == 0 { spelled.add(unseen[rng.below(unseen.size)]) }
+    }
+  }
+
+  spelled
+}
+
+test "however names are spaced or padded, the money goes to the same clients and assets" (
+  picks: List<u8>,
+  seed: u32,
+) {
+  choices: List<Text> = ["Ann Lee", "AnnLee", "An nLee", "Ann", "A n n", "Lee Ann"]
+  plain = picks.map(pick => choices[Int(pick) % choices.size])
+  var rng = random.new(seed)
+  pasted = plain.map(name => disguised(name, edit rng))
+  expect statement_naming(pasted).movements == statement_naming(plain).movements
 }
 
 test "an entry that can't be traced is refused, and changes nothing" {
