@@ -79,21 +79,36 @@ pub fn Series.split(
   require amount <= holdings.sum(), holdings.size == @in_account.size
   claim is_split(result, amount, holdings)
 
+  @split_among(amount, holdings, to, at => at)
+}
+
+// The same, for money that only some of the holders have a part in. `holder_at` says whose each
+// holding is, and a tie goes to the earlier holding.
+pub fn Series.split_among(
+  edit self,
+  amount: Amount,
+  holdings: [Amount],
+  to: Destination,
+  holder_at: fn(Size) -> Size,
+) -> List<Amount> {
+  require amount <= holdings.sum()
+  claim is_split(result, amount, holdings)
+
   if amount == 0 { return List.filled(holdings.size, 0) }
 
-  edit gone = @gone_to.get_or_insert_by(to, () => List.filled(holdings.size, 0))
+  edit gone = @gone_to.get_or_insert_by(to, () => List.filled(@in_account.size, 0))
   whole = holdings.sum().units
   var parts = List<Amount>(), inexact = List<Size>(), odd_pennies = amount.units
-  for holder, holding in holdings {
-    invariant parts.size == holder and @in_account.size == holdings.size
+  for at, holding in holdings {
+    invariant parts.size == at
     invariant odd_pennies == amount.units - parts.sum(part => part.units)
-    invariant every i in 0..holder {
+    invariant every i in 0..at {
       parts[i] <= holdings[i]
         and is_proportional(parts[i].units, amount.units, holdings[i].units, whole)
     }
 
     invariant every i in inexact {
-      i < holder
+      i < at
         and parts[i] < holdings[i]
         and is_proportional(parts[i].units + 1, amount.units, holdings[i].units, whole)
     }
@@ -103,21 +118,26 @@ pub fn Series.split(
     (part, remainder) = divide(amount.units, holding.units, whole)
     parts.push(Money.units(part))
     odd_pennies -= part
-    if remainder > 0 { inexact.push(holder) }
+    if remainder > 0 { inexact.push(at) }
 
     // The withdrawal carries off its share of the earlier drift, and rounding down leaves some.
+    holder = holder_at(at)
     carried = Int((i128(@in_account[holder]) * amount.units - i128(remainder) * penny) / whole)
     @in_account[holder] -= carried
     gone[holder] += carried
   }
 
   // The odd pennies go to those who have too much in the account, or too little at the destination.
-  inexact.sort_by_int(holder => gone[holder].clamp(-most_pull, most_pull) - @in_account[holder])
+  inexact.sort_by_int(at => {
+    holder = holder_at(at)
+    gone[holder].clamp(-most_pull, most_pull) - @in_account[holder]
+  })
+
   chosen = inexact[..odd_pennies]
   round_up(edit parts, chosen)
-  for holder in chosen {
-    @in_account[holder] -= penny
-    gone[holder] += penny
+  for at in chosen {
+    @in_account[holder_at(at)] -= penny
+    gone[holder_at(at)] += penny
   }
 
   parts

@@ -29,6 +29,31 @@ test "a drift goes where the money goes, and is corrected there" {
   expect series.split(0.01, [5, 5], :asset(0)) == [0.01, 0]
 }
 
+test "a split among some holders is the one in which the others hold nothing" (
+  rounds: List<([u8; 4], u16, Bool)>,
+) {
+  var among_all = Series.new(4), among_some = Series.new(4)
+  for (drawn, pennies, is_purchase) in rounds {
+    to: Destination = if is_purchase { :asset(0) } else { :spent }
+    holdings: List<Amount> = drawn.map(held => Money.units(Int(held) % 4 * 7))
+    holders = [0, 1, 2, 3].filter(holder => holdings[holder] > 0)
+    first = Money.units(Int(pennies) % (holdings.sum().units + 1))
+
+    // The money is withdrawn in two parts, so that nobody has any when the holders change.
+    var left = copy holdings
+    for amount in [first, holdings.sum() - first] {
+      parts = among_all.split(amount, left, to)
+      expect among_some.split_among(
+        amount,
+        holders.map(holder => left[holder]),
+        to,
+        at => holders[at],
+      ) == holders.map(holder => parts[holder])
+      for holder, part in parts { left[holder] -= part }
+    }
+  }
+}
+
 test "the largest amounts don't overflow" {
   most = Money.units(Int.max_value())
   var series = Series.new(2)
