@@ -3,7 +3,8 @@
 A failed firm kept its clients' money in one account and spent some of it. This library, and its
 command `trace-money`, work out whose money remains and where the rest went, by three methods:
 
-- **First in, first out:** the oldest money leaves first.
+- **First in, first out:** the oldest money leaves first. A repayment is all of one age, so its
+  owners bear each withdrawal from it in proportion.
 - **Proportional:** the clients share what's left, and the assets, by what each paid in.
 - **Rolling:** every withdrawal reduces all the present owners by what each then holds.
 

@@ -1,9 +1,11 @@
 // First in, first out (the rule in Clayton's Case): the oldest money leaves first.
 import ./ledger { Ledger }
-import ./money { Amount, Money }
-import ./queue { Lot, enqueue, has_grown, held, is_in_order, is_queue_of, is_tail_of }
+import ./money { Amount }
+import ./pro_rata { Series }
+import ./queue { Lot, is_in_order, is_queue_of, is_tail_of }
+import ./repaid { Repaid }
 import ./rules { accounts_for, keeps_each_ceiling, keeps_newest_deposits }
-import ./statement { Destination, Movement, balance_after, firm }
+import ./statement { Destination, Movement, balance_after }
 import ./steps { is_reached, is_withdrawal, reach_next }
 
 pub fn follow(movements: [Movement], owner_count: Size, asset_count: Size) -> Ledger {
@@ -16,6 +18,9 @@ pub fn follow(movements: [Movement], owner_count: Size, asset_count: Size) -> Le
   claim keeps_newest_deposits(result, movements)
 
   var books = Ledger.new(owner_count, asset_count), lots = Deque<Lot>()
+
+  // All the repayments share a series, so that the odd penny of each doesn't fall the same way.
+  var series = Series.new(owner_count)
   for at, movement in movements {
     // The claims hold of the statement so far, and the queue agrees with both it and the books.
     invariant accounts_for(books, movements[..at])
@@ -28,10 +33,10 @@ pub fn follow(movements: [Movement], owner_count: Size, asset_count: Size) -> Le
     match movement {
       :deposit(owner, amount) => {
         books.deposit(owner, amount)
-        enqueue(edit lots, owner, amount)
+        lots.push_back(:deposit(owner, amount))
       }
-      :repayment(amount) => queue_repayment(edit lots, books.repay(amount))
-      :withdrawal(to, amount) => withdraw(edit books, edit lots, to, amount)
+      :repayment(amount) => lots.push_back(:repayment(Repaid.new(books.repay(amount))))
+      :withdrawal(to, amount) => withdraw(edit books, edit lots, edit series, to, amount)
     }
 
     // This movement was one more allowed step.
@@ -41,30 +46,13 @@ pub fn follow(movements: [Movement], owner_count: Size, asset_count: Size) -> Le
   books
 }
 
-// Restored money is as young as the repayment. The clients queue in their order, and the firm last.
-fn queue_repayment(edit lots: Deque<Lot>, credits: [Amount]) {
-  spec before = (old lots).items()
-
-  claim has_grown(lots.items(), before, credits.sum())
-  claim every owner, credit in credits { held(lots.items(), owner) == held(before, owner) + credit }
-
-  for owner, amount in credits {
-    invariant has_grown(
-      lots.items(),
-      before,
-      if owner == 0 { 0 } else { credits[..owner].sum() - credits[firm] },
-    )
-    invariant every i, credit in credits {
-      held(lots.items(), i) == held(before, i) + if firm < i < owner { credit } else { 0 }
-    }
-
-    if owner != firm { enqueue(edit lots, owner, amount) }
-  }
-
-  enqueue(edit lots, firm, credits[firm])
-}
-
-fn withdraw(edit books: Ledger, edit lots: Deque<Lot>, to: Destination, amount: Amount) {
+fn withdraw(
+  edit books: Ledger,
+  edit lots: Deque<Lot>,
+  edit series: Series,
+  to: Destination,
+  amount: Amount,
+) {
   proved require is_queue_of(lots.items(), books)
   claim is_withdrawal(old books, books, to, amount)
   claim is_queue_of(lots.items(), books) and is_tail_of(lots.items(), (old lots).items())
@@ -77,12 +65,26 @@ fn withdraw(edit books: Ledger, edit lots: Deque<Lot>, to: Destination, amount: 
     invariant is_queue_of(lots.items(), books)
     invariant is_tail_of(lots.items(), queued)
 
-    oldest = lots.pop_front() else panic("a statement is never overdrawn")
-    taken = min(unpaid, oldest.amount)
-    books.charge(oldest.owner, to, taken)
+    var oldest = lots.pop_front() else panic("a statement is never overdrawn")
+    taken = min(unpaid, oldest.amount())
+    take_from(edit books, edit oldest, edit series, to, taken)
     unpaid -= taken
-    if taken < oldest.amount {
-      lots.push_front(Lot { ..oldest, amount: oldest.amount - taken })
+    if oldest.amount() > 0 { lots.push_front(oldest) }
+  }
+}
+
+fn take_from(
+  edit books: Ledger,
+  edit lot: Lot,
+  edit series: Series,
+  to: Destination,
+  amount: Amount,
+) {
+  match edit lot {
+    :deposit(owner, left) => {
+      books.charge(owner, to, amount)
+      left -= amount
     }
+    :repayment(repaid) => repaid.withdraw(edit books, edit series, to, amount)
   }
 }

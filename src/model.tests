@@ -1,6 +1,8 @@
 // Compares the methods with slow, plain models that share none of their code.
 import random
-import ./generated { Pennies, Step, account, affordable, owner_count, place_count, traced }
+import ./generated {
+  Client, Outside, Pennies, Step, account, affordable, owner_count, place_count, traced,
+}
 import ./tracing { Method }
 
 // The clients, in the order of their first deposits.
@@ -23,28 +25,46 @@ fn destinations_of(steps: [Step]) -> List<Int> {
   places
 }
 
-// Follows every single penny through a queue.
+// Follows every payment through a queue, as the pennies that each owner has in it. Where a part
+// isn't whole, it's rounded in the direction that the library took, which a later test checks.
 fn fifo_model(steps: [Step]) -> List<List<Int>> {
   clients = clients_of(steps)
   destinations = destinations_of(steps)
-  var queue = Deque<Int>(), owned = List.filled(owner_count, List.filled(place_count, 0))
-  for step in steps {
+  var queue = Deque<List<Int>>(), owned = List.filled(owner_count, List.filled(place_count, 0))
+  for at, step in steps {
     var arriving = List.filled(owner_count, 0)
     match step.action {
       :client_pays(client) => arriving[client] = step.pennies
       :firm_pays => arriving[0] = step.pennies
       :firm_repays => arriving = repay_pennies(edit owned, step.pennies, clients, destinations)
-      :takes_to(place) => for _ in 0..step.pennies {
-        owned[queue.pop_front() else panic("the step is affordable")][place] += 1
+      :takes_to(place) => {
+        found = traced(steps[..at + 1], :fifo)
+        var unpaid = step.pennies
+        while unpaid > 0 {
+          var oldest = queue.pop_front() else panic("the step is affordable")
+          whole = oldest.sum()
+          taken = min(unpaid, whole)
+          for owner, edit held in oldest {
+            charged = found[owner][place] - owned[owner][place]
+            part = charged.clamp(taken * held / whole, (taken * held).ceil_div(whole))
+            held -= part
+            owned[owner][place] += part
+          }
+
+          expect oldest.sum() == whole - taken
+          unpaid -= taken
+          if taken < whole { queue.push_front(oldest) }
+        }
       }
     }
 
-    for owner in clients + [0] {
-      for _ in 0..arriving[owner] { queue.push_back(owner) }
-    }
+    if arriving.sum() > 0 { queue.push_back(arriving) }
   }
 
-  for owner in queue { owned[owner][account] += 1 }
+  for payment in queue {
+    for owner, held in payment { owned[owner][account] += held }
+  }
+
   owned
 }
 
@@ -150,9 +170,33 @@ fn gap(found: [List<Int>], exact: [List<F64>], place: Int) -> F64 {
   largest
 }
 
-test "first in, first out matches a queue of pennies" (drawn: List<Step>) {
+test "first in, first out matches a queue of payments" (drawn: List<Step>) {
   steps = affordable(drawn)
   expect traced(steps, :fifo) == fifo_model(steps)
+}
+
+test "while the account holds just one repayment, first in, first out is rolling, to the penny" (
+  deposits: List<(Client, Pennies)>,
+  rounds: List<(Pennies, List<(Outside, u8)>)>,
+) {
+  var steps = List<Step>()
+  for (client, pennies) in deposits {
+    steps += [
+      Step { action: :client_pays(client), pennies },
+      Step { action: :takes_to(1), pennies },
+    ]
+  }
+
+  for (repaid, withdrawals) in rounds {
+    steps = affordable(steps + [Step { action: :takes_to(1), pennies: 5000 }])
+    steps.push(Step { action: :firm_repays, pennies: repaid })
+    for (place, few) in withdrawals {
+      steps.push(Step { action: :takes_to(place), pennies: 1 + Int(few) })
+    }
+  }
+
+  steps = affordable(steps)
+  expect traced(steps, :fifo) == traced(steps, :rolling)
 }
 
 // The proportional method rounds twice more than the rolling one, as it divides the clients' part.

@@ -28,18 +28,85 @@ test "first in, first out gives the firm's money its turn like anyone's" {
   expect traced.in_account() == [100] and traced.firm.in_account == 50
 }
 
-test "first in, first out queues a repayment as new money, with the firm's part last" {
+test "first in, first out queues a repayment as new money, and the firm's part shares its losses" {
   history =
     statement_of([(ann, 50), (bo, 50), (:withdrawal, 50), (:repayment, 80), (:withdrawal, 70)])
   traced = follow(history, :fifo)
-  expect traced.in_account() == [30, 0] and traced.firm.in_account == 30
+  expect traced.in_account() == [37.50, 0] and traced.firm.in_account == 22.50
 }
 
-// See question 6 in NOTES.md.
-test "first in, first out spends one client's part of a repayment before the next client's" {
+test "first in, first out shares a repayment's losses, whoever deposited first" {
   history =
     statement_of([(ann, 100), (bo, 100), (:withdrawal, 200), (:repayment, 200), (:withdrawal, 100)])
-  expect follow(history, :fifo).in_account() == [0, 100]
+  expect follow(history, :fifo).in_account() == [50, 50]
+}
+
+test "first in, first out reaches a repayment after earlier money and before later money" {
+  history = statement_of([
+    (ann, 100),
+    (bo, 300),
+    (:withdrawal, 400),
+    (cy, 100),
+    (:repayment, 500),
+    (:client_deposit("Di"), 400),
+    (:purchase("Van"), 200),
+    (:withdrawal, 200),
+  ])
+  traced = follow(history, :fifo)
+  expect traced.in_account() == [40, 120, 0, 400] and traced.firm.in_account == 40
+  expect traced.stakes() == [[20], [60], [100], [0]] and traced.firm.stakes == [20]
+}
+
+test "first in, first out keeps two repayments apart, even on the same day" {
+  history = statement_of([
+    (ann, 300),
+    (bo, 100),
+    (:withdrawal, 300),
+    (:repayment, 100),
+    (:withdrawal, 100),
+    (:repayment, 150),
+    (:withdrawal, 160),
+  ])
+  expect follow(history, :fifo).in_account() == [60, 30]
+
+  adjacent = statement_of([
+    (ann, 50),
+    (:withdrawal, 50),
+    (:repayment, 50),
+    (:repayment, 50),
+    (:withdrawal, 50),
+  ])
+  expect follow(adjacent, :fifo).firm.in_account == 50
+}
+
+test "first in, first out doesn't count an owner's other money toward their part of a repayment" {
+  history = statement_of([
+    (ann, 100),
+    (bo, 100),
+    (:withdrawal, 200),
+    (:repayment, 200),
+    (ann, 800),
+    (:withdrawal, 100),
+  ])
+  expect follow(history, :fifo).in_account() == [850, 50]
+}
+
+test "first in, first out spreads a thousand small withdrawals over a repayment's owners" {
+  var history = statement_of([(ann, 600), (bo, 300), (:withdrawal, 900), (:repayment, 1000)])
+  for _ in 0..1000 { history.add(entry(:withdrawal, 0.01)) }
+  traced = follow(history, :fifo)
+  expect traced.spent() == [6, 3] and traced.firm.in_account == 99
+}
+
+test "first in, first out doesn't charge one client the odd penny of every repayment" {
+  var history = statement_of([(ann, 100), (bo, 100), (:withdrawal, 200)])
+  for _ in 0..100 {
+    history.add(entry(:repayment, 0.02))
+    history.add(entry(:purchase("Flat"), 0.01))
+    history.add(entry(:withdrawal, 0.01))
+  }
+
+  expect follow(history, :fifo).stakes() == [[0.50], [0.50]]
 }
 
 test "proportional shares the remainder, the assets and the loss by deposits, whatever their dates" {
