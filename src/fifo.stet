@@ -1,6 +1,6 @@
 // First in, first out (the rule in Clayton's Case): the oldest money leaves first.
 import ./ledger { Ledger }
-import ./money { Amount }
+import ./money { Amount, Money }
 import ./pro_rata { Series }
 import ./queue { Lot, is_in_order, is_queue_of, is_tail_of }
 import ./repaid { Repaid }
@@ -80,6 +80,19 @@ fn take_from(
   to: Destination,
   amount: Amount,
 ) {
+  spec before = old books
+
+  claim is_withdrawal(before, books, to, amount) and lot.total() == (old lot).total() - amount
+  claim every owner, share in books.shares {
+    before.shares[owner].in_account - share.in_account == (old lot).held(owner) - lot.held(owner)
+  }
+
+  claim every owner: Int, last: Money {
+    if last <= lot.total() {
+      lot.held_last(owner, last) == (old lot).held_last(owner, last)
+    }
+  }
+
   match edit lot {
     :deposit(owner, left) => {
       books.charge(owner, to, amount)

@@ -9,6 +9,8 @@ import ./statement { Movement }
 pub type Lot = deposit(owner: Size, amount: Amount) | repayment(Repaid)
 
 pub fn Lot.amount(self) -> Amount {
+  claim result == @total()
+
   match self {
     :deposit(_, amount) => amount
     :repayment(repaid) => repaid.amount()
@@ -25,7 +27,7 @@ pub spec fn Lot.total(self) -> Money {
 }
 
 pub spec fn Lot.held(self, owner: Int) -> Money {
-  claim result >= 0
+  claim 0 <= result <= @total()
 
   match self {
     :deposit(payer, amount) => if payer == owner { amount } else { 0 }
@@ -34,7 +36,7 @@ pub spec fn Lot.held(self, owner: Int) -> Money {
 }
 
 // How much of the lot's last `amount` this owner deposited.
-spec fn Lot.held_last(self, owner: Int, amount: Money) -> Money {
+pub spec fn Lot.held_last(self, owner: Int, amount: Money) -> Money {
   match self {
     :deposit(payer, left) if payer == owner => max(min(left, amount), 0)
     else => 0

@@ -1,13 +1,17 @@
 // What's left in the account of one repayment. It's all of one age, so its owners share its losses.
 import ./ledger { Ledger }
 import ./money { Amount, Money }
-import ./pro_rata { Series }
+import ./pro_rata { Series, is_proportional }
 import ./statement { Destination }
+import ./steps { is_withdrawal }
 
 // Lists only the owners whom the repayment credited, in the order of their numbers. One whose part
 // has run out stays listed, so that their rounding drift leaves with the rest of the money.
-pub type Repaid { owners: List<Size> = [], holdings: List<Amount> = [] }
+pub type Repaid { owners: List<Size>, holdings: List<Amount> }
   claim @owners.size == @holdings.size
+  claim every i in 0..@owners.size {
+    every j in 0..i { @owners[j] < @owners[i] }
+  }
 
 pub spec fn Repaid.total(self) -> Money {
   claim result >= 0
@@ -16,7 +20,7 @@ pub spec fn Repaid.total(self) -> Money {
 }
 
 pub spec fn Repaid.held(self, owner: Int) -> Money {
-  claim result >= 0
+  claim 0 <= result <= @total()
 
   at = @owners.find_where(listed => listed == owner) else return 0
   @holdings[at]
@@ -24,18 +28,33 @@ pub spec fn Repaid.held(self, owner: Int) -> Money {
 
 // `credits` has what the repayment gave each owner.
 pub fn Repaid.new(credits: [Amount]) -> Repaid {
-  var repaid = Repaid {}
+  claim result.total() == credits.sum()
+  claim every owner, credit in credits { result.held(owner) == credit }
+
+  var owners = List<Size>(), holdings = List<Amount>()
   for owner, credit in credits {
+    invariant owners.size == holdings.size and holdings.sum() == credits[..owner].sum()
+    invariant every i in 0..owners.size {
+      every j in 0..i { owners[j] < owners[i] }
+    }
+
+    invariant every at, listed in owners { listed < owner and holdings[at] == credits[listed] }
+    invariant every earlier in 0..owner { credits[earlier] == 0 or owners.has(earlier) }
+
     if credit > 0 {
-      repaid.owners.push(owner)
-      repaid.holdings.push(credit)
+      owners.push(owner)
+      holdings.push(credit)
     }
   }
 
-  repaid
+  Repaid { owners, holdings }
 }
 
-pub fn Repaid.amount(self) -> Amount { @holdings.sum() }
+pub fn Repaid.amount(self) -> Amount {
+  claim result == @total()
+
+  @holdings.sum()
+}
 
 // Charges the owners in proportion to what each still has here.
 pub fn Repaid.withdraw(
@@ -45,8 +64,31 @@ pub fn Repaid.withdraw(
   to: Destination,
   amount: Amount,
 ) {
+  spec before = old books
+
+  claim is_withdrawal(before, books, to, amount) and @total() == (old self).total() - amount
+  claim every owner, share in books.shares {
+    before.shares[owner].in_account - share.in_account == (old self).held(owner) - @held(owner)
+  }
+
+  claim every owner: Int {
+    had = (old self).held(owner)
+    is_proportional((had - @held(owner)).units, amount.units, had.units, (old self).total().units)
+  }
+
   parts = series.split_among(amount, @holdings, to, at => @owners[at])
   for at, part in parts {
+    invariant is_withdrawal(before, books, to, parts[..at].sum())
+    invariant @owners == old @owners and @holdings.size == parts.size
+    invariant @holdings.sum() == (old @holdings).sum() - parts[..at].sum()
+    invariant every i, holding in @holdings {
+      holding == (old @holdings)[i] - if i < at { parts[i] } else { 0 }
+    }
+
+    invariant every owner, share in books.shares {
+      before.shares[owner].in_account - share.in_account == (old self).held(owner) - @held(owner)
+    }
+
     books.charge(@owners[at], to, part)
     @holdings[at] -= part
   }
