@@ -83,6 +83,9 @@ These are proved for every statement that the library traces:
     back.
 - First in, first out leaves the last money to have come in. Whoever deposited any part of that
   still has it, which settles every share of the account unless part of it came from a repayment.
+- First in, first out keeps each deposit and each repayment as one lot in a queue (src/queue.stet).
+  A withdrawal or a purchase uses up the oldest lots. What it takes from the next is charged to that
+  lot's owners by what each still has in it, to within a penny, whichever of them deposited first.
 - Rolling charges each owner in proportion to what they held just before the withdrawal, to within a
   penny. So it never charges a client for one made before their deposit, even if they had deposited
   and lost money earlier.
@@ -93,8 +96,6 @@ These are proved for every statement that the library traces:
 
 These are only tested, by worked examples and against plain models on generated statements:
 
-- Under first in, first out, the order in which a repayment's money queues among its owners, and
-  that each asset gets the money that was oldest when it was bought.
 - How the proportional method divides each asset among the clients, and that the firm's unmarked
   deposit changes no single client's share under it.
 - Who gets an odd penny.
@@ -102,8 +103,11 @@ These are only tested, by worked examples and against plain models on generated 
   assets. Those tests hold each figure within two pennies of its exact value (four under the
   proportional method). The next section says where it can build up.
 
-Which spellings of a name match, reading the CSV and laying out the report are only tested. The
-proofs cover calls that return. That tracing never overdraws an owner or overflows isn't proved.
+Of reading the CSV, it's proved that a row with a cell that isn't blank adds an entry or is refused,
+and that a column is found only if just one heading names it. The rest is only tested, including how
+the text is divided into rows. So are which spellings of a name match, and laying out the report.
+
+The proofs cover calls that return. That tracing never overdraws an owner or overflows isn't proved.
 It's tested up to the largest amounts and checked on every call, and a fault would stop the program.
 
 ## Where rounding can build up
@@ -120,3 +124,6 @@ Three ways are known:
 - If the same amounts repeat and keep buying new assets, rounding in those can shift the spent
   money, and so a recovery, even in a full account. Charging each withdrawal to within a penny
   leaves no room to correct it. In one test it reaches 0.32 after 5,000 entries.
+
+First in, first out rounds what's taken from a repayment as rolling does what's taken from the
+account. So the last two apply to it too, with each repayment in place of the account.

@@ -2,7 +2,10 @@
 import ./ledger { Ledger }
 import ./money { Amount, Money }
 import ./pro_rata { Series }
-import ./queue { Lot, is_in_order, is_queue_of, is_tail_of }
+import ./queue {
+  Lot, is_charged_in_turn, is_drawn_from, is_in_order, is_queue_of, is_reached_in_turn, is_tail_of,
+  take_turn,
+}
 import ./repaid { Repaid }
 import ./rules { accounts_for, keeps_each_ceiling, keeps_newest_deposits }
 import ./statement { Destination, Movement, balance_after }
@@ -16,6 +19,7 @@ pub fn follow(movements: [Movement], owner_count: Size, asset_count: Size) -> Le
   claim keeps_each_ceiling(result.shares[1..], movements)
   claim is_reached(result, movements, :any_holder)
   claim keeps_newest_deposits(result, movements)
+  claim is_charged_in_turn(result, movements)
 
   var books = Ledger.new(owner_count, asset_count), lots = Deque<Lot>()
 
@@ -28,8 +32,10 @@ pub fn follow(movements: [Movement], owner_count: Size, asset_count: Size) -> Le
     invariant is_reached(books, movements[..at], :any_holder)
     invariant is_queue_of(lots.items(), books)
     invariant is_in_order(lots.items(), movements[..at])
+    invariant is_reached_in_turn(books, lots.items(), movements[..at])
 
     spec before = books
+    spec queued = lots.items()
     match movement {
       :deposit(owner, amount) => {
         books.deposit(owner, amount)
@@ -41,6 +47,7 @@ pub fn follow(movements: [Movement], owner_count: Size, asset_count: Size) -> Le
 
     // This movement was one more allowed step.
     proof reach_next(before, books, movements, at, :any_holder)
+    proof take_turn(before, books, queued, lots.items(), movements, at)
   }
 
   books
@@ -56,6 +63,7 @@ fn withdraw(
   proved require is_queue_of(lots.items(), books)
   claim is_withdrawal(old books, books, to, amount)
   claim is_queue_of(lots.items(), books) and is_tail_of(lots.items(), (old lots).items())
+  claim is_drawn_from(lots.items(), (old lots).items())
 
   spec before = books
   spec queued = lots.items()
@@ -64,6 +72,9 @@ fn withdraw(
     invariant is_withdrawal(before, books, to, amount - unpaid)
     invariant is_queue_of(lots.items(), books)
     invariant is_tail_of(lots.items(), queued)
+    invariant is_drawn_from(lots.items(), queued)
+    invariant lots.size <= queued.size
+    invariant unpaid == 0 or lots.items() == queued[queued.size - lots.size..]
 
     var oldest = lots.pop_front() else panic("a statement is never overdrawn")
     taken = min(unpaid, oldest.amount())
@@ -83,6 +94,7 @@ fn take_from(
   spec before = old books
 
   claim is_withdrawal(before, books, to, amount) and lot.total() == (old lot).total() - amount
+  claim lot.is_left_of(old lot)
   claim every owner, share in books.shares {
     before.shares[owner].in_account - share.in_account == (old lot).held(owner) - lot.held(owner)
   }

@@ -1,9 +1,11 @@
 // The money in the account as a queue, oldest first, and the terms that say it has kept its order.
 import ./ledger { Ledger }
 import ./money { Amount, Money }
+import ./pro_rata { is_proportional }
 import ./repaid { Repaid }
 import ./rules { deposited_last }
 import ./statement { Movement }
+import ./steps { is_step }
 
 // What's left of one payment into the account.
 pub type Lot = deposit(owner: Size, amount: Amount) | repayment(Repaid)
@@ -82,6 +84,66 @@ pub spec fn is_tail_of(lots: [Lot], before: [Lot]) -> Bool {
       held_last(lots, owner, amount) == held_last(before, owner, amount)
     }
   }
+}
+
+// Each owner has lost their proportion of what was taken from the lot, to within a penny.
+pub spec fn Lot.is_left_of(self, before: Lot) -> Bool {
+  taken = before.total() - @total()
+  taken >= 0 and every owner: Int {
+    had = before.held(owner)
+    is_proportional((had - @held(owner)).units, taken.units, had.units, before.total().units)
+  }
+}
+
+// The oldest lots have gone, the next has been reduced in proportion, and the rest are untouched.
+pub spec fn is_drawn_from(lots: [Lot], before: [Lot]) -> Bool {
+  gone = before.size - lots.size
+  lots.is_empty()
+    or (gone >= 0 and lots[0].is_left_of(before[gone]) and lots[1..] == before[gone + 1..])
+}
+
+// Each deposit or repayment joins the back of the queue as one lot, and money leaves from the
+// front.
+pub spec fn is_turn(before: [Lot], after: [Lot], movement: Movement) -> Bool {
+  opaque
+
+  match movement {
+    :deposit(_, _) | :repayment(_) =>
+      after.size == before.size + 1 and after[..before.size] == before
+    :withdrawal(_, _) => is_drawn_from(after, before)
+  }
+}
+
+// The books got through the statement by allowed steps, and the queue by turns, and they agreed
+// after every movement. So the queue says who was charged for each withdrawal.
+pub spec fn is_reached_in_turn(books: Ledger, lots: [Lot], movements: [Movement]) -> Bool {
+  last = movements.last()
+    else return lots.is_empty() and every share in books.shares { share.paid_in == 0 }
+  is_queue_of(lots, books) and any before: Ledger, queued: List<Lot> {
+    is_reached_in_turn(before, queued, movements[..movements.size - 1])
+      and is_step(before, books, last, :any_holder)
+      and is_turn(queued, lots, last)
+  }
+}
+
+// Some queue took the books through the statement in that way.
+pub spec fn is_charged_in_turn(books: Ledger, movements: [Movement]) -> Bool {
+  any lots: List<Lot> { is_reached_in_turn(books, lots, movements) }
+}
+
+// Extends a run by one movement.
+pub proof fn take_turn(
+  before: Ledger,
+  after: Ledger,
+  queued: List<Lot>,
+  lots: [Lot],
+  movements: [Movement],
+  at: Int,
+) {
+  require 0 <= at < movements.size
+  require is_reached_in_turn(before, queued, movements[..at]), is_queue_of(lots, after)
+  require is_step(before, after, movements[at], :any_holder), is_turn(queued, lots, movements[at])
+  claim is_reached_in_turn(after, lots, movements[..at + 1])
 }
 
 // The oldest lot is reached only after all the others.

@@ -2,6 +2,7 @@
 import ./fifo
 import ./ledger { Ledger, Share }
 import ./proportional
+import ./queue { is_charged_in_turn }
 import ./rolling
 import ./rules {
   client_ceiling, deposited, keeps_each_ceiling, keeps_newest_deposits, loses_by_deposits,
@@ -44,11 +45,13 @@ pub fn follow(history: Statement, method: Method) -> Tracing {
   claim clients_hold <= client_ceiling(history.movements)
   claim method is :proportional or keeps_each_ceiling(result.clients, history.movements)
 
-  // Each entry in turn changed each owner's share only as src/steps.stet allows.
+  // Each entry in turn changed each owner's share only as src/steps.stet allows, and under
+  // first in, first out, as src/queue.stet does.
   claim any books: Ledger {
     result.shows(books) and books.asset_count == history.assets().size and match method {
       :fifo => is_reached(books, history.movements, :any_holder)
         and keeps_newest_deposits(books, history.movements)
+        and is_charged_in_turn(books, history.movements)
       :proportional => proportional.is_reached_as_one_body(books, history.movements)
       :rolling => is_reached(books, history.movements, :pro_rata)
     }
