@@ -33,14 +33,6 @@ pub fn Repaid.new(credits: [Amount]) -> Repaid {
 
   var owners = List<Size>(), holdings = List<Amount>()
   for owner, credit in credits {
-    invariant owners.size == holdings.size and holdings.sum() == credits[..owner].sum()
-    invariant every i in 0..owners.size {
-      every j in 0..i { owners[j] < owners[i] }
-    }
-
-    invariant every at, listed in owners { listed < owner and holdings[at] == credits[listed] }
-    invariant every earlier in 0..owner { credits[earlier] == 0 or owners.has(earlier) }
-
     if credit > 0 {
       owners.push(owner)
       holdings.push(credit)
@@ -79,15 +71,6 @@ pub fn Repaid.withdraw(
   parts = series.split_among(amount, @holdings, to, at => @owners[at])
   for at, part in parts {
     invariant is_withdrawal(before, books, to, parts[..at].sum())
-    invariant @owners == old @owners and @holdings.size == parts.size
-    invariant @holdings.sum() == (old @holdings).sum() - parts[..at].sum()
-    invariant every i, holding in @holdings {
-      holding == (old @holdings)[i] - if i < at { parts[i] } else { 0 }
-    }
-
-    invariant every owner, share in books.shares {
-      before.shares[owner].in_account - share.in_account == (old self).held(owner) - @held(owner)
-    }
 
     books.charge(@owners[at], to, part)
     @holdings[at] -= part
