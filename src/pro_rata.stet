@@ -76,7 +76,7 @@ pub fn Series.split(
   holdings: [Amount],
   to: Destination,
 ) -> List<Amount> {
-  require amount <= holdings.sum(), holdings.size == @in_account.size
+  require holdings.size == @in_account.size
   claim is_split(result, amount, holdings)
 
   @split_among(amount, holdings, to, at => at)
