@@ -100,8 +100,9 @@ These are only tested, by worked examples and against plain models on generated 
   deposit changes no single client's share under it.
 - Who gets an odd penny.
 - That rounding doesn't build up over a long run of withdrawals that go to spent money and a few
-  assets. Those tests hold each figure within two pennies of its exact value (four under the
-  proportional method). The next section says where it can build up.
+  assets. Those tests hold each figure within two pennies of its exact value under the rolling
+  method, and four under the proportional. First in, first out is tested to match rolling while the
+  account holds just one repayment. The next section says where rounding can build up.
 
 Of reading the CSV, it's proved that a row with a cell that isn't blank adds an entry or is refused,
 and that a column is found only if just one heading names it. The rest is only tested, including how
@@ -126,4 +127,5 @@ Three ways are known:
   leaves no room to correct it. In one test it reaches 0.32 after 5,000 entries.
 
 First in, first out rounds what's taken from a repayment as rolling does what's taken from the
-account. So the last two apply to it too, with each repayment in place of the account.
+account. So it can build up there too, as when one repayment after another is used up for different
+assets in turn.
