@@ -2,19 +2,18 @@
 
 ## Open questions for the owner
 
-1. **Should a note of several lines be refused if a line of it looks like part of an entry?** Two
-   stray quotes make one cell of all that's between them. That's noticed when it hides a line with
-   a date and a kind, but `,client deposit,7.00,Cy` has no date, and passes for a line of the note.
-   Refusing more would also refuse real notes that are read today.
+None.
 
 ## Rules that must always hold
 
 1. Under every method, the shares add up exactly to what remains in the account.
-2. Every penny that a client paid in is in the account, in an asset or spent. So nobody recovers
-   more than they paid in, or less than nothing.
+2. Every penny that a client paid in has been paid out to them, or is in the account, in an asset or
+   spent. So nobody recovers more than they're owed, or less than nothing.
 3. The stakes in an asset add up exactly to what it cost.
-4. The rolling method never charges a client for a withdrawal made before their deposit.
-5. The firm's deposits restore client money only when they're marked as repayments.
+4. The rolling method never charges a client for a withdrawal made before their deposit. A loss
+   that they take over is charged for the payout, at the time of the payout.
+5. The firm's deposits restore client money only when they're marked as repayments. An unmarked one
+   can pay for a payout, but restores nothing to the account for any client.
 6. Under the rolling method, a withdrawal takes from each owner their proportion of it, to within a
    penny.
 7. An entry's money goes to the client or the asset that it names.
@@ -23,14 +22,30 @@
 9. Names that differ only in the kind or number of their spaces, or by invisible characters, are one
    client or one asset.
 10. A row with anything in it is either traced or refused.
+11. Under first in, first out and rolling, a payout that the client's own money covers takes nothing
+    from anyone else.
+12. If a statement has no withdrawal or purchase, every client recovers exactly what they're owed,
+    under every method.
 
 ## Other rules
 
 - The firm is one more owner, and its own money isn't presumed to be spent first.
 - Under the proportional method, each withdrawal is divided between the firm and the clients as one
-  body, by what each then holds. The clients share what their body ends with.
-- There are no payouts to clients, sales of assets or present values. Every withdrawal is spent or
-  buys an asset, which counts at its cost. A statement that overdraws is refused.
+  body, by what each then holds. A payout comes from the body's money, and any rest from the firm's.
+  The clients share what their body ends with, by what each is finally owed.
+- There are no sales of assets or present values. Every withdrawal is spent or buys an asset, which
+  counts at its cost. A statement that overdraws is refused.
+- A client is owed their deposits less their payouts so far. A repayment doesn't change that.
+- A payout is refused if it names nobody who has yet deposited, exceeds what the client is owed, or
+  overdraws the account. The message is for the first of those that applies, so it gives the sum
+  that's owed even if the payout also overdraws.
+- A payout comes first from the client's own money in the account. Under first in, first out, that's
+  their oldest first, including their part of a repayment, and other money keeps its place.
+- For the rest of a payout, the other owners take over that much of the client's losses: spent money
+  first, then stakes, oldest asset first. The client keeps any other stakes.
+- Each loss that's taken over is charged in turn, as a withdrawal or a purchase of that asset would
+  be at the time of the payout. It's rounded in the same run as those.
+- The report shows payouts only if the statement has one. Clients paid in full are still listed.
 - A repayment names nobody, and goes to all the clients who are short.
 - A repayment makes good the clients' spent money first, in proportion to what each has lost. Then
   it buys out their stakes in the assets at cost, oldest asset first. What's left is the firm's.
@@ -64,4 +79,6 @@
 - Only a wholly blank row is skipped. A header that repeats any of the four columns is refused.
 - A quoted cell can run over several lines. But if that joins two lines that each have a date and a
   kind, or one such line to the header, the row is refused, since stray quotes may hide an entry.
+  Any other line passes for part of the note, even `,client deposit,7.00,Cy`, which has no date. The
+  owner has settled this: refusing more would also refuse real notes.
 - The first bad line stops the command, which names the line and prints no report.

@@ -35,6 +35,10 @@ empty account, so enter an opening balance as its owners' deposits. Entries go i
 happened. Names that differ only in case, spacing or invisible characters are the same client or
 asset.
 
+A quoted note can run over several lines, so two stray quotes make one note of all that's between
+them. That's refused if it hides a line with a date and a kind. But stray quotes can hide a line
+that lacks a good date or kind, and the report then leaves it out with no warning.
+
 | kind | name | What it is |
 |-|-|-|
 | `client deposit` | the client | A client's money comes in. |

@@ -143,6 +143,12 @@ test "a note can run over several lines, or read like an entry on one" {
   expect parse(text).movements == [:deposit(1, 5)]
 }
 
+test "stray quotes can hide a line that lacks a good date or kind" {
+  hidden = each(",client deposit", "2024-02-30,client deposit", "2024-01-05,deposit")
+  text = "date,kind,amount,name,note\n2024-01-05,client deposit,5,Ann,\"\n{hidden},7,Cy,\"\n"
+  expect parse(text).movements == [:deposit(1, 5)]
+}
+
 test "a bad header is refused" {
   expect complaint("") == "line 1: the header has no column named date"
   expect complaint("2024-01-05,repayment,5,\n") == "line 1: the header has no column named date"
