@@ -92,7 +92,7 @@ pub spec fn Ledger.lost_to(self, to: Destination) -> Money {
 }
 
 // The totals show a withdrawal of this amount, and nobody has paid in or gained anything.
-pub spec fn Ledger.has_paid_out(
+pub spec fn Ledger.has_withdrawn(
   self,
   before: Ledger,
   destination: Destination,
@@ -165,7 +165,7 @@ pub fn Ledger.deposit(edit self, owner: Size, amount: Amount) {
 // Charges an owner for their part of a withdrawal.
 pub fn Ledger.charge(edit self, owner: Size, to: Destination, amount: Amount) {
   require amount <= @shares[owner].in_account
-  claim @has_paid_out(old self, to, amount)
+  claim @has_withdrawn(old self, to, amount)
   claim @shares[owner].has_moved((old self).shares[owner], to, amount)
   claim every other in 0..@shares.size {
     other == owner or @shares[other] == (old self).shares[other]

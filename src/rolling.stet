@@ -45,7 +45,7 @@ pub fn withdraw(edit books: Ledger, edit series: Series, to: Destination, amount
 
   parts = series.split(amount, books.holdings(), to)
   for owner, part in parts {
-    invariant books.has_paid_out(before, to, parts[..owner].sum())
+    invariant books.has_withdrawn(before, to, parts[..owner].sum())
     invariant every i in 0..owner { books.shares[i].has_moved(before.shares[i], to, parts[i]) }
     invariant every i in owner..parts.size { books.shares[i] == before.shares[i] }
 

@@ -49,7 +49,7 @@ pub spec fn is_deposit(before: Ledger, after: Ledger, payer: Int, amount: Money)
 
 // The amount moves from the owners' money in the account to the destination, and nowhere else.
 pub spec fn is_withdrawal(before: Ledger, after: Ledger, to: Destination, amount: Money) -> Bool {
-  after.has_paid_out(before, to, amount) and every owner, share in after.shares {
+  after.has_withdrawn(before, to, amount) and every owner, share in after.shares {
     was = before.shares[owner]
     share.has_moved(was, to, was.in_account - share.in_account)
   }
