@@ -8,19 +8,27 @@ import ./steps { is_deposit, is_repayment, owed_before, restored_to }
 // Where one owner's money is. `stakes` has how much of it went into each asset.
 pub type Share {
   pub readonly paid_in: Amount = 0,
+  pub readonly paid_out: Amount = 0,
   pub readonly in_account: Amount = 0,
   pub readonly spent: Amount = 0,
   pub readonly stakes: List<Amount>,
+  internal readonly paid_by_others: Amount = 0,  // the part of `paid_out` that wasn't their own
 }
-  claim @paid_in == @in_account + @spent + @stakes.sum()
+  claim @paid_in == @paid_out + @in_account + @spent + @stakes.sum()
+
+pub fn Share.owed(self) -> Amount {
+  claim result == @paid_in - @paid_out
+
+  @paid_in - @paid_out
+}
 
 // The owner's stakes in all the assets, at cost.
 pub fn Share.in_assets(self) -> Money { @stakes.sum() }
 
 // What the owner can get back: their money in the account, and in the assets at cost.
 pub fn Share.recovery(self) -> Money {
-  claim result == @paid_in - @spent
-  claim 0 <= result <= @paid_in
+  claim result == @paid_in - @paid_out - @spent
+  claim 0 <= result <= @paid_in - @paid_out
 
   @in_account + @in_assets()
 }
@@ -54,6 +62,12 @@ pub spec fn Share.has_moved(self, before: Share, destination: Destination, amoun
 fn Share.pay_in(edit self, amount: Amount) {
   @paid_in += amount
   @in_account += amount
+}
+
+fn Share.pay_out(edit self, amount: Amount, by_others: Amount) {
+  @in_account -= amount
+  @paid_out += amount
+  @paid_by_others += by_others
 }
 
 // Moves money from the account to a destination, or back if the amount is negative.
@@ -139,11 +153,17 @@ pub spec fn position(destination: Destination) -> Int {
   }
 }
 
+pub fn destination_at(at: Size) -> Destination {
+  claim position(result) == at
+
+  if at == 0 { :spent } else { :asset(at - 1) }
+}
+
 // Everywhere that money can have gone: what was spent first, and then the assets, oldest first.
 pub fn Ledger.destinations(self) -> List<Destination> {
   claim result.size == @asset_count + 1 and every i, to in result { position(to) == i }
 
-  List.filled_by(@asset_count + 1, i => if i == 0 { :spent } else { :asset(i - 1) })
+  List.filled_by(@asset_count + 1, at => destination_at(at))
 }
 
 pub fn Ledger.deposit(edit self, owner: Size, amount: Amount) {
@@ -173,6 +193,30 @@ pub fn Ledger.charge(edit self, owner: Size, to: Destination, amount: Amount) {
 
   @shares[owner].move_out(to, amount)
   if owner != firm { @all_clients.move_out(to, amount) }
+}
+
+// Pays a client, first from their own money in the account.
+//
+// For the rest they give up that much of their losses, which this returns in the order of
+// `destinations`, as far as they're needed. The books match the bank's again once the caller has
+// charged each of those to the other owners, as a withdrawal.
+pub fn Ledger.pay_out(edit self, client: Size, amount: Amount) -> List<Amount> {
+  require client != firm, amount <= @shares[client].owed()
+
+  by_others: Amount = max(amount - @shares[client].in_account, 0)
+  var losses = List<Amount>(), uncovered = by_others
+  while uncovered > 0 {
+    to = destination_at(losses.size)
+    loss = min(uncovered, @shares[client].gone_to(to))
+    @shares[client].move_out(to, -loss)
+    @all_clients.move_out(to, -loss)
+    losses.push(loss)
+    uncovered -= loss
+  }
+
+  @shares[client].pay_out(amount, by_others)
+  @all_clients.pay_out(amount, by_others)
+  losses
 }
 
 // Takes in a repayment, and returns how much of it went to each owner.

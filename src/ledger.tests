@@ -37,3 +37,24 @@ test "what the clients don't need stays the firm's" {
   expect ledger.repay(125) == [25, 70, 30]
   expect ledger.shares.map(share => share.in_account) == [25, 100, 100]
 }
+
+test "a payout that the client's own money covers gives up no loss" {
+  var ledger = raided()
+  expect ledger.pay_out(ann, 30).is_empty()
+  expect ledger.shares[ann] == Share { paid_in: 100, paid_out: 30, spent: 30, stakes: [0, 40] }
+  expect ledger.shares[ann].owed() == 70 and ledger.shares[ann].recovery() == 40
+}
+
+test "a larger one gives up spent money, and then stakes, oldest asset first" {
+  var ledger = raided()
+  expect ledger.pay_out(ann, 50) == [20]
+  expect ledger.pay_out(ann, 25) == [10, 0, 15]
+  expect ledger.shares[ann]
+    == Share { paid_in: 100, paid_out: 75, stakes: [0, 25], paid_by_others: 45 }
+}
+
+test "a repayment doesn't make good a loss that the client has given up" {
+  var ledger = raided()
+  _ = ledger.pay_out(ann, 100)
+  expect ledger.repay(100) == [70, 0, 30]
+}
