@@ -19,6 +19,31 @@ pub fn Lot.amount(self) -> Amount {
   }
 }
 
+// Takes as much of one owner's money as there is, up to `limit`, and returns what it took.
+fn Lot.take_own(edit self, owner: Size, limit: Amount) -> Amount {
+  match edit self {
+    :deposit(payer, left) => {
+      if payer != owner { return 0 }
+      taken = min(limit, left)
+      left -= taken
+      taken
+    }
+    :repayment(repaid) => repaid.take_own(owner, limit)
+  }
+}
+
+// Takes an owner's oldest money, and leaves every lot in its place, even one that's emptied. They
+// have nothing ahead of the lot at `from`, and will have nothing ahead of the one that's returned.
+pub fn take_oldest(edit lots: Deque<Lot>, owner: Size, amount: Amount, from: Size) -> Size {
+  var at = from, unpaid = amount
+  while unpaid > 0 {
+    unpaid -= lots[at].take_own(owner, unpaid)
+    if unpaid > 0 { at += 1 }
+  }
+
+  at
+}
+
 pub spec fn Lot.total(self) -> Money {
   claim result >= 0
 

@@ -48,6 +48,16 @@ pub fn Repaid.amount(self) -> Amount {
   @holdings.sum()
 }
 
+// Takes as much of one owner's part as there is, up to `limit`, and returns what it took.
+pub fn Repaid.take_own(edit self, owner: Size, limit: Amount) -> Amount {
+  at = @owners.partition_point(listed => listed < owner)
+  if @owners.get(at) != owner { return 0 }
+
+  taken = min(limit, @holdings[at])
+  @holdings[at] -= taken
+  taken
+}
+
 // Charges the owners in proportion to what each still has here.
 pub fn Repaid.withdraw(
   edit self,
