@@ -1,10 +1,10 @@
 // First in, first out (the rule in Clayton's Case): the oldest money leaves first.
-import ./ledger { Ledger }
+import ./ledger { Ledger, destination_at }
 import ./money { Amount, Money }
 import ./pro_rata { Series }
 import ./queue {
   Lot, is_charged_in_turn, is_drawn_from, is_in_order, is_queue_of, is_reached_in_turn, is_tail_of,
-  take_turn,
+  take_oldest, take_turn,
 }
 import ./repaid { Repaid }
 import ./rules { accounts_for, keeps_each_ceiling, keeps_newest_deposits }
@@ -25,6 +25,10 @@ pub fn follow(movements: [Movement], owner_count: Size, asset_count: Size) -> Le
 
   // All the repayments share a series, so that the odd penny of each doesn't fall the same way.
   var series = Series.new(owner_count)
+
+  // A client's payout picks up the search for their money where their last one left off. Both of
+  // these count from the first lot that ever came in.
+  var arrived = 0, searched = List.filled(owner_count, 0)
   for at, movement in movements {
     // The claims hold of the statement so far, and the queue agrees with both it and the books.
     invariant accounts_for(books, movements[..at])
@@ -43,7 +47,16 @@ pub fn follow(movements: [Movement], owner_count: Size, asset_count: Size) -> Le
       }
       :repayment(amount) => lots.push_back(:repayment(Repaid.new(books.repay(amount))))
       :withdrawal(to, amount) => withdraw(edit books, edit lots, edit series, to, amount)
+      :payout(client, amount) => {
+        gone = arrived - lots.size
+        own = min(amount, books.shares[client].in_account)
+        searched[client] =
+          gone + take_oldest(edit lots, client, own, from: max(searched[client] - gone, 0))
+        pay_out(edit books, edit lots, edit series, client, amount)
+      }
     }
+
+    if movement is :deposit(_, _) | :repayment(_) { arrived += 1 }
 
     // This movement was one more allowed step.
     proof reach_next(before, books, movements, at, :any_holder)
@@ -51,6 +64,20 @@ pub fn follow(movements: [Movement], owner_count: Size, asset_count: Size) -> Le
   }
 
   books
+}
+
+// The client's own part of the payout has already left the queue.
+fn pay_out(
+  edit books: Ledger,
+  edit lots: Deque<Lot>,
+  edit series: Series,
+  client: Size,
+  amount: Amount,
+) {
+  losses = books.pay_out(client, amount)
+  for at, loss in losses {
+    withdraw(edit books, edit lots, edit series, destination_at(at), loss)
+  }
 }
 
 fn withdraw(

@@ -1,5 +1,5 @@
-// Pari passu: the clients share the final remainder in proportion to what they paid in, whenever
-// they paid it. They share the assets and the loss in the same way.
+// Pari passu: the clients share the final remainder in proportion to what they're owed, whenever
+// they paid it in. They share the assets and the loss in the same way.
 //
 // The firm can't simply join them, or its late deposits would restore client money. So the clients
 // are first traced as one body, which bears each withdrawal with the firm by what each then holds.
@@ -8,7 +8,8 @@ import ./money { Amount, Money }
 import ./pro_rata { Series, errors_add, is_nearly_proportional, is_proportional }
 import ./rolling
 import ./rules {
-  accounts_for, client_ceiling, deposited, loses_by_deposits, shares_by_deposits, withdrawn,
+  accounts_for, client_ceiling, deposited, loses_by_deposits, paid_to, shares_by_deposits,
+  withdrawn,
 }
 import ./statement { Destination, Movement, balance_after, firm }
 import ./steps { is_reached }
@@ -19,6 +20,7 @@ const body = 1
 spec fn as_one_body(movements: [Movement]) -> [Movement] {
   movements.map(movement => match movement {
     :deposit(owner, amount) if owner != firm => :deposit(body, amount)
+    :payout(_, amount) => :payout(body, amount)
     else => movement
   })
 }
@@ -46,80 +48,99 @@ pub fn follow(movements: [Movement], owner_count: Size, asset_count: Size) -> Le
   claim loses_by_deposits(result.shares[1..])
   claim is_reached_as_one_body(result, movements)
 
-  (pooled_movements, deposits) = pool(movements, owner_count)
+  (pooled_movements, owed, payouts) = pool(movements, owner_count)
   pooled = rolling.follow(pooled_movements, owner_count: 2, asset_count)
-  var books = share_out(pooled.shares[body], deposits)
+  var books = share_out(pooled.shares[body], owed)
+  add_payouts(edit books, payouts)
   prove books.shares[firm].paid_in == 0
   prove every to: Destination { books.shares[firm].at(to) == 0 }
   add_firm(edit books, pooled.shares[firm])
-  prove books.shares[1..].map(share => share.paid_in) == deposits[1..]
-  prove books.shares[1..].sum(share => share.paid_in.units)
-    == deposits.sum(deposit => deposit.units)
+  prove books.shares[1..].map(share => share.paid_in - share.paid_out) == owed[1..]
+  prove books.shares[1..].sum(share => share.paid_in.units - share.paid_out.units)
+    == owed.sum(debt => debt.units)
   prove books.lost_to(:spent) == pooled.shares[body].spent
   prove books.shares[1..].sum(share => share.spent.units) == pooled.shares[body].spent.units
   books
 }
 
-// Returns the movements with the body in place of every client, and what each owner put into the
-// body, which is 0 for the firm.
-fn pool(movements: [Movement], owner_count: Size) -> (List<Movement>, List<Amount>) {
+// Returns the movements with the body in place of every client, what each owner is finally
+// owed from the body, and what each was paid out of it. Both are 0 for the firm.
+fn pool(movements: [Movement], owner_count: Size) -> (List<Movement>, List<Amount>, List<Amount>) {
   require owner_count > 0
-  claim result.1.size == owner_count and is_pooled(result.0, result.1, movements)
+  claim result.1.size == owner_count and is_pooled(result.0, result.1, result.2, movements)
   claim result.0 == as_one_body(movements)
 
-  var pooled = List<Movement>(), deposits = List<Amount>.filled(owner_count, 0)
+  var pooled = List<Movement>()
+  var owed = List<Amount>.filled(owner_count, 0), payouts = List<Amount>.filled(owner_count, 0)
   for at, movement in movements {
-    invariant deposits.size == owner_count and is_pooled(pooled, deposits, movements[..at])
+    invariant owed.size == owner_count and is_pooled(pooled, owed, payouts, movements[..at])
     invariant pooled == as_one_body(movements[..at])
 
-    if movement is :deposit(owner, amount) and owner != firm {
-      pooled.push(:deposit(body, amount))
-      deposits[owner] += amount
-    } else {
-      pooled.push(movement)
+    match movement {
+      :deposit(owner, amount) if owner != firm => {
+        pooled.push(:deposit(body, amount))
+        owed[owner] += amount
+      }
+      :payout(client, amount) => {
+        pooled.push(:payout(body, amount))
+        owed[client] -= amount
+        payouts[client] += amount
+      }
+      else => pooled.push(movement)
     }
   }
 
-  (pooled, deposits)
+  (pooled, owed, payouts)
 }
 
-spec fn is_pooled(pooled: [Movement], deposits: [Amount], movements: [Movement]) -> Bool {
-  deposits.size > 0
-    and deposits[firm] == 0
-    and deposits.sum() == deposited(pooled, body)
-    and (every client in 1..deposits.size { deposits[client] == deposited(movements, client) })
+spec fn is_pooled(
+  pooled: [Movement],
+  owed: [Amount],
+  payouts: [Amount],
+  movements: [Movement],
+) -> Bool {
+  owed.size > 0
+    and payouts.size == owed.size
+    and owed[firm] == 0
+    and payouts[firm] == 0
+    and owed.sum() == deposited(pooled, body) - paid_to(pooled, body)
+    and (every client in 1..owed.size {
+      payouts[client] == paid_to(movements, client)
+        and owed[client] == deposited(movements, client) - payouts[client]
+    })
     and balance_after(pooled) == balance_after(movements)
     and client_ceiling(pooled) == client_ceiling(movements)
     and every to: Destination { withdrawn(pooled, to) == withdrawn(movements, to) }
 }
 
-// Divides the body's share among the clients. The remainder is split first, and the rest of each
-// client's money is then charged to the destinations, so that rounding leaves no penny over.
-fn share_out(whole: Share, deposits: [Amount]) -> Ledger {
-  proved require deposits.sum() == whole.paid_in
-  claim result.shares.size == deposits.size and result.asset_count == whole.stakes.size
+// Divides the body's share among the clients, as if each had paid in just what they're owed. The
+// remainder is split first, and the rest of each client's money is then charged to the
+// destinations, so that rounding leaves no penny over.
+fn share_out(whole: Share, owed: [Amount]) -> Ledger {
+  proved require owed.sum() == whole.owed()
+  claim result.shares.size == owed.size and result.asset_count == whole.stakes.size
   claim result.balance() == whole.in_account
   claim every to: Destination { result.total_at(to) == whole.at(to) }
-  claim every owner, share in result.shares { share.paid_in == deposits[owner] }
-  claim pro_rata.is_split(result.holdings(), whole.in_account, deposits)
+  claim every owner, share in result.shares { share.paid_in == owed[owner] }
+  claim pro_rata.is_split(result.holdings(), whole.in_account, owed)
   claim every owner, share in result.shares {
     is_nearly_proportional(
       share.spent.units,
       whole.spent.units,
-      deposits[owner].units,
-      whole.paid_in.units,
+      owed[owner].units,
+      whole.owed().units,
     )
   }
 
-  remainders = pro_rata.split(whole.in_account, deposits)
-  losses = List<Amount>.filled_by(deposits.size, owner => deposits[owner] - remainders[owner])
+  remainders = pro_rata.split(whole.in_account, owed)
+  losses = List<Amount>.filled_by(owed.size, owner => owed[owner] - remainders[owner])
 
-  var books = Ledger.new(deposits.size, whole.stakes.size)
+  var books = Ledger.new(owed.size, whole.stakes.size)
   deposit_each(edit books, losses)
-  spec lost = whole.paid_in - whole.in_account
+  spec lost = whole.owed() - whole.in_account
   prove books.balance() == lost
   prove every owner, loss in losses {
-    is_proportional(loss.units, lost.units, deposits[owner].units, whole.paid_in.units)
+    is_proportional(loss.units, lost.units, owed[owner].units, whole.owed().units)
   }
 
   withdraw_all(edit books, whole)
@@ -127,8 +148,8 @@ fn share_out(whole: Share, deposits: [Amount]) -> Ledger {
     is_nearly_proportional(
       share.spent.units,
       whole.spent.units,
-      deposits[owner].units,
-      whole.paid_in.units,
+      owed[owner].units,
+      whole.owed().units,
     )
   } by {
     errors_add(
@@ -136,13 +157,21 @@ fn share_out(whole: Share, deposits: [Amount]) -> Ledger {
       whole.spent.units,
       losses[owner].units,
       lost.units,
-      deposits[owner].units,
-      whole.paid_in.units,
+      owed[owner].units,
+      whole.owed().units,
     )
   }
 
   deposit_each(edit books, remainders)
   books
+}
+
+// Records the money that each client paid in and has had back.
+fn add_payouts(edit books: Ledger, payouts: [Amount]) {
+  for client in 1..payouts.size {
+    books.deposit(client, payouts[client])
+    _ = books.pay_out(client, payouts[client])
+  }
 }
 
 fn deposit_each(edit books: Ledger, amounts: [Amount]) {
@@ -175,7 +204,7 @@ fn withdraw_all(edit books: Ledger, share: Share) {
   spec before = old books
 
   claim books.shares.size == before.shares.size and books.asset_count == before.asset_count
-  claim books.balance() == before.balance() - (share.paid_in - share.in_account)
+  claim books.balance() == before.balance() - (share.owed() - share.in_account)
   claim every to: Destination { books.total_at(to) == before.total_at(to) + share.at(to) }
   claim every i in 0..books.shares.size { books.shares[i].paid_in == before.shares[i].paid_in }
   claim has_shared_spending(before, books, share.spent)
@@ -216,7 +245,7 @@ spec fn gone_before(share: Share, count: Int) -> Money {
 }
 
 fn add_firm(edit books: Ledger, share: Share) {
-  proved require books.asset_count == share.stakes.size
+  proved require books.asset_count == share.stakes.size and share.paid_out == 0
   spec before = old books
 
   claim books.shares.size == before.shares.size and books.asset_count == before.asset_count

@@ -136,6 +136,7 @@ pub spec fn is_turn(before: [Lot], after: [Lot], movement: Movement) -> Bool {
     :deposit(_, _) | :repayment(_) =>
       after.size == before.size + 1 and after[..before.size] == before
     :withdrawal(_, _) => is_drawn_from(after, before)
+    :payout(_, _) => after.size <= before.size
   }
 }
 

@@ -1,6 +1,6 @@
 // The rolling charge: every withdrawal reduces all the present owners in proportion to what they
 // hold.
-import ./ledger { Ledger }
+import ./ledger { Ledger, destination_at }
 import ./money { Amount }
 import ./pro_rata { Series }
 import ./rules { accounts_for, keeps_each_ceiling, spares_later_deposits }
@@ -29,6 +29,7 @@ pub fn follow(movements: [Movement], owner_count: Size, asset_count: Size) -> Le
       :deposit(owner, amount) => books.deposit(owner, amount)
       :repayment(amount) => _ = books.repay(amount)
       :withdrawal(to, amount) => withdraw(edit books, edit series, to, amount)
+      :payout(client, amount) => pay_out(edit books, edit series, client, amount)
     }
 
     // This movement was one more allowed step.
@@ -36,6 +37,13 @@ pub fn follow(movements: [Movement], owner_count: Size, asset_count: Size) -> Le
   }
 
   books
+}
+
+fn pay_out(edit books: Ledger, edit series: Series, client: Size, amount: Amount) {
+  losses = books.pay_out(client, amount)
+  for at, loss in losses {
+    if loss > 0 { withdraw(edit books, edit series, destination_at(at), loss) }
+  }
 }
 
 pub fn withdraw(edit books: Ledger, edit series: Series, to: Destination, amount: Amount) {

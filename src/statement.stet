@@ -14,6 +14,7 @@ pub type Kind =
   | repayment              // the firm's money, paid in to make good what clients have lost
   | withdrawal             // money that was spent, with nothing to follow it into
   | purchase(asset: Text)  // a withdrawal that paid for an asset, or for part of one
+  | payout(client: Text)   // money that was paid to a client, or on their instructions
 
 // Why an entry is refused.
 pub type Refusal =
@@ -22,6 +23,8 @@ pub type Refusal =
   | out_of_order(previous: time.Date)
   | overdrawn(balance: Amount)
   | too_large
+  | unknown_client
+  | overpaid(owed: Amount)
 
 pub Refusal is Shown {
   fn text(self) -> Text {
@@ -31,6 +34,8 @@ pub Refusal is Shown {
       :out_of_order(previous) => "the date is before that of the entry above, {previous}"
       :overdrawn(balance) => "this takes out more than the {balance} that's in the account"
       :too_large => "the deposits add up to more than {Money.units(Int.max_value())}"
+      :unknown_client => "a payout has to name a client who has already deposited"
+      :overpaid(owed) => "this pays out more than the {owed} that the client is owed"
     }
   }
 }
@@ -47,6 +52,7 @@ pub type Movement =
   | deposit(owner: Size, amount: Amount)
   | repayment(amount: Amount)
   | withdrawal(to: Destination, amount: Amount)
+  | payout(client: Size, amount: Amount)
 
 // Numbers the names in the order that they first appear, and keeps the first spelling of each.
 type Register { names: List<Text> = [], numbers: Map<Text, Size> = Map() }
@@ -70,6 +76,15 @@ fn Register.number(edit self, name: Str) -> Size fails Refusal {
   number
 }
 
+fn Register.find(self, name: Str) -> Size? {
+  claim match result {
+    some(number) => is_listed_at(@names, @names, number, name)
+    none => every listed in @names { key_of(listed) != key_of(unicode.trim(name)) }
+  }
+
+  @numbers.get(key_of(unicode.trim(name)))
+}
+
 spec fn is_nameless(name: Str) -> Bool { key_of(unicode.trim(name)).is_empty() }
 
 // The name matches the one at this position and no other. The list is as it was before, unless the
@@ -89,6 +104,7 @@ pub type Statement {
   pub readonly movements: List<Movement> = [],
   pub readonly balance: Amount = 0,
   total_paid_in: Amount = 0,
+  owed: List<Amount> = [],  // to each client, in the order of their names
   last_date: time.Date? = none,
   client_register: Register = Register {},
   asset_register: Register = Register {},
@@ -96,14 +112,18 @@ pub type Statement {
   claim @balance == balance_after(@movements)
   claim @total_paid_in == @movements.sum(movement => match movement {
     :deposit(_, amount) | :repayment(amount) => amount
-    :withdrawal(_, _) => 0
+    :withdrawal(_, _) | :payout(_, _) => 0
   })
+
+  claim @owed.size == @client_register.names.size
+  claim every at, owed in @owed { owed == owed_to(@movements, at + 1) }
 
   // No money belongs to a client or an asset that isn't listed.
   claim every movement in @movements {
     match movement {
       :deposit(owner, _) => owner <= @client_register.names.size
       :withdrawal(:asset(asset), _) => asset < @asset_register.names.size
+      :payout(client, _) => firm < client <= @client_register.names.size
       else => true
     }
   }
@@ -112,7 +132,16 @@ pub type Statement {
 pub spec fn balance_after(movements: [Movement]) -> Money {
   movements.sum(movement => match movement {
     :deposit(_, amount) | :repayment(amount) => amount
-    :withdrawal(_, amount) => -amount
+    :withdrawal(_, amount) | :payout(_, amount) => -amount
+  })
+}
+
+// A client's deposits, less their payouts.
+pub spec fn owed_to(movements: [Movement], client: Int) -> Money {
+  movements.sum(movement => match movement {
+    :deposit(payer, amount) if payer == client => amount
+    :payout(payee, amount) if payee == client => -amount
+    else => 0
   })
 }
 
@@ -144,6 +173,8 @@ pub fn Statement.add(edit self, entry: Entry) fails Refusal {
     match (entry.kind, @movements[@movements.size - 1]) {
       (:client_deposit(name), :deposit(owner, _)) =>
         is_listed_at(@clients(), (old self).clients(), owner - 1, name)
+      (:payout(name), :payout(owner, _)) =>
+        @clients() == (old self).clients() and is_listed_at(@clients(), @clients(), owner - 1, name)
       else => @clients() == (old self).clients()
     }
   }
@@ -159,6 +190,12 @@ pub fn Statement.add(edit self, entry: Entry) fails Refusal {
   if entry.amount <= 0 { fail :not_positive }
   amount: Amount = entry.amount
   if @last_date is some(previous) and entry.date < previous { fail :out_of_order(previous) }
+
+  // This comes first, so that a payout which also overdraws is told what's owed.
+  if entry.kind is :payout(client) {
+    owed = @owed[@payee(client) - 1]
+    if amount > owed { fail :overpaid(owed) }
+  }
 
   var balance = @balance, total_paid_in = @total_paid_in
   if entry.kind.is_outgoing() {
@@ -176,12 +213,25 @@ pub fn Statement.add(edit self, entry: Entry) fails Refusal {
     :repayment => :repayment(amount)
     :withdrawal => :withdrawal(:spent, amount)
     :purchase(asset) => :withdrawal(:asset(@asset_register.number(asset)), amount)
+    :payout(client) => :payout(@payee(client), amount)
+  }
+
+  @owed.grow_to(@client_register.names.size, 0)
+  match movement {
+    :deposit(owner, _) if owner != firm => @owed[owner - 1] += amount
+    :payout(client, _) => @owed[client - 1] -= amount
+    else => {}
   }
 
   @movements.push(movement)
   @balance = balance
   @total_paid_in = total_paid_in
   @last_date = entry.date
+}
+
+fn Statement.payee(self, client: Str) -> Size fails Refusal {
+  at = @client_register.find(client) else fail :unknown_client
+  at + 1
 }
 
 // An entry is refused for the reasons in `Refusal`, and for no others.
@@ -195,6 +245,10 @@ spec fn Statement.can_take(self, entry: Entry) -> Bool {
       :firm_deposit | :repayment => can_come_in
       :withdrawal => can_go_out
       :purchase(asset) => can_go_out and not is_nameless(asset)
+      :payout(client) => can_go_out and any at, listed in @clients() {
+        key_of(listed) == key_of(unicode.trim(client))
+          and entry.amount <= owed_to(@movements, at + 1)
+      }
     }
 }
 
@@ -207,6 +261,7 @@ spec fn stands_for(movement: Movement, entry: Entry) -> Bool {
     (:repayment, :repayment(amount)) => amount == entry.amount
     (:withdrawal, :withdrawal(:spent, amount)) => amount == entry.amount
     (:purchase(_), :withdrawal(:asset(_), amount)) => amount == entry.amount
+    (:payout(_), :payout(client, amount)) => client != firm and amount == entry.amount
     else => false
   }
 }
@@ -214,6 +269,6 @@ spec fn stands_for(movement: Movement, entry: Entry) -> Bool {
 fn Kind.is_outgoing(self) -> Bool {
   match self {
     :client_deposit(_) | :firm_deposit | :repayment => false
-    :withdrawal | :purchase(_) => true
+    :withdrawal | :purchase(_) | :payout(_) => true
   }
 }

@@ -137,3 +137,31 @@ test "the account can be emptied, but its deposits can't outgrow a Money" {
   expect statement.balance == 0
   expect statement.add(on(1, :repayment, 0.01)) fails :too_large
 }
+
+test "a payout goes to the client whose name it matches" {
+  var statement = statement_naming(["Ann", "Bo Day"])
+  statement.add(on(1, :payout(" bo\u{a0} DAY\u{200b}"), 1.50))
+  expect statement.movements.last() == :payout(2, 1.50) and statement.balance == 0.50
+  expect statement.clients() == ["Ann", "Bo Day"]
+}
+
+test "a payout is refused if it's to a stranger, is more than is owed or overdraws" {
+  var statement = Statement.new()
+  statement.add(on(1, :client_deposit("Ann"), 100))
+  statement.add(on(1, :client_deposit("Bo"), 500))
+  statement.add(on(1, :purchase("Van"), 400))
+  statement.add(on(1, :payout("Ann"), 37))
+  statement.add(on(1, :repayment, 7))
+  before = copy statement
+
+  expect statement.add(on(2, :payout(each("Cy", "Van", "", "\u{200b}")), 1)) fails :unknown_client
+  expect statement.add(on(2, :payout("Ann"), each(63.01, 170.01))) fails :overpaid(63)
+  expect statement.add(on(2, :payout("Bo"), 170.01)) fails :overdrawn(170)
+  expect statement.add(on(2, :payout("Bo"), 0)) fails :not_positive
+  expect statement == before
+
+  statement.add(on(2, :payout("Ann"), 63))
+  expect statement.add(on(2, :payout("Ann"), 0.01)) fails :overpaid(0)
+  statement.add(on(2, :client_deposit("Ann"), 5))
+  expect statement.add(on(2, :payout("Ann"), 5.01)) fails :overpaid(5)
+}

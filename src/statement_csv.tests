@@ -38,6 +38,7 @@ fn table_of(steps: [Step]) -> List<List<Text>> {
       :repayment => ["2024-03-01", "repayment", amount, ""]
       :withdrawal => ["2024-03-01", "withdrawal", amount, ""]
       :purchase(asset) => ["2024-03-01", "purchase", amount, asset]
+      :payout(client) => ["2024-03-01", "payout", amount, client]
     })
   }
 

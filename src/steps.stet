@@ -28,6 +28,7 @@ pub spec fn is_step(before: Ledger, after: Ledger, movement: Movement, charging:
       :repayment(amount) => is_repayment(before, after, amount)
       :withdrawal(to, amount) => is_withdrawal(before, after, to, amount)
         and (charging is :any_holder or is_pro_rata(before, after, amount))
+      :payout(client, amount) => is_payout(before, after, client, amount)
     }
 }
 
@@ -53,6 +54,13 @@ pub spec fn is_withdrawal(before: Ledger, after: Ledger, to: Destination, amount
     was = before.shares[owner]
     share.has_moved(was, to, was.in_account - share.in_account)
   }
+}
+
+// The amount leaves the account for the client, and as much as before is spent and in each asset.
+pub spec fn is_payout(before: Ledger, after: Ledger, client: Int, amount: Money) -> Bool {
+  after.has_taken_in(before, -amount)
+    and firm < client < after.shares.size
+    and after.shares[client].paid_out == before.shares[client].paid_out + amount
 }
 
 // Each owner is charged in proportion to what they held just before, to within a penny.

@@ -1,6 +1,7 @@
 // Works out whose money remains in a mixed account, and where the rest went. Start here.
 import ./fifo
 import ./ledger { Ledger, Share }
+import ./money { Amount }
 import ./proportional
 import ./queue { is_charged_in_turn }
 import ./rolling
@@ -19,7 +20,14 @@ pub table Method | title: Str {
 
 // `clients` is in the order of the statement's `clients()`, and each share's `stakes` is in the
 // order of its `assets()`.
-pub data Tracing { clients: List<Share>, firm: Share }
+pub data Tracing {
+  clients: List<Share>,
+  firm: Share,
+
+  // How much of each client's payouts was other owners' money. The proportional method has none,
+  // since it doesn't tell one client's money from another's until the end.
+  paid_by_others: List<Amount>? = none,
+}
 
 spec fn Tracing.shows(self, books: Ledger) -> Bool {
   @firm == books.shares[statement.firm] and @clients == books.shares[1..]
@@ -69,5 +77,12 @@ pub fn follow(history: Statement, method: Method) -> Tracing {
     :rolling => rolling.follow(history.movements, owner_count, asset_count)
   }
 
-  Tracing { clients: copy books.shares[1..], firm: books.shares[firm] }
+  clients = books.shares[1..]
+  paid_by_others: List<Amount>? = if method is :proportional {
+    none
+  } else {
+    clients.map(share => share.paid_by_others)
+  }
+
+  Tracing { clients: copy clients, firm: books.shares[firm], paid_by_others }
 }

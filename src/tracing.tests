@@ -255,3 +255,59 @@ test "an empty statement has nothing to share" {
   traced = follow(Statement.new(), each(Method.all))
   expect traced.clients.is_empty() and traced.firm.paid_in == 0
 }
+
+const to_ann = Kind.payout("Ann")
+
+test "a payout that a client's own money covers takes nothing from the others" {
+  history = statement_of([(bo, 300), (ann, 100), (:payout("Bo"), 200), (to_ann, 10)])
+  expect follow(history, each(Method.all)).in_account() == [100, 90]
+  expect follow(history, each(Method.fifo, :rolling)).paid_by_others == [0, 0]
+}
+
+test "whoever pays for a payout takes over the client's loss, and gets a later repayment" {
+  method = each(Method.all)
+  var history = statement_of([(ann, 100), (:withdrawal, 100), (bo, 100), (to_ann, 100)])
+  traced = follow(history, method)
+  expect traced.spent() == [0, 100] and traced.clients.map(share => share.paid_out) == [100, 0]
+  expect traced.paid_by_others == if method is :proportional { none } else { [100, 0] }
+
+  history.add(entry(:repayment, 60))
+  expect follow(history, method).in_account() == [0, 60]
+}
+
+test "first in, first out charges the losses in turn, so the oldest money gets the spent part" {
+  history = statement_of([
+    (ann, 100),
+    (:purchase("Van"), 30),
+    (:purchase("Flat"), 50),
+    (:withdrawal, 20),
+    (bo, 30),
+    (cy, 100),
+    (to_ann, 60),
+  ])
+  traced = follow(history, :fifo)
+  expect traced.spent() == [0, 20, 0] and traced.stakes() == [[0, 40], [10, 0], [20, 10]]
+}
+
+test "the firm's unmarked deposit can pay for a payout, and restores nothing to the account" {
+  history =
+    statement_of([(ann, 100), (bo, 100), (:withdrawal, 200), (:firm_deposit, 150), (to_ann, 100)])
+  traced = follow(history, each(Method.all))
+  expect traced.in_account() == [0, 0] and traced.spent() == [0, 100]
+  expect traced.firm.in_account == 50 and traced.firm.spent == 100
+}
+
+test "proportional shares by what each client is finally owed" {
+  history = statement_of([
+    (ann, 200),
+    (bo, 200),
+    (cy, 300),
+    (:purchase("Van"), 100),
+    (:withdrawal, 40),
+    (to_ann, 200),
+    (:payout("Bo"), 100),
+  ])
+  traced = follow(history, :proportional)
+  expect traced.in_account() == [0, 65, 195] and traced.spent() == [0, 10, 30]
+  expect traced.stakes() == [[0], [25], [75]]
+}
