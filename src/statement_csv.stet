@@ -30,9 +30,10 @@ fn Problem.message(self) -> Text {
       "a quote opens here and closes on a later line, hiding an entry between them"
     :bad_date => "expected a date such as 2024-03-31"
     :bad_kind =>
-      "the kind has to be client deposit, firm deposit, repayment, withdrawal or purchase"
+      "the kind has to be client deposit, firm deposit, repayment, withdrawal, purchase or payout"
     :bad_amount => "expected an amount such as 1234.50"
-    :stray_name => "only a client deposit or a purchase has a name, so put a note in another column"
+    :stray_name =>
+      "only a client deposit, a purchase or a payout has a name, so put a note in another column"
     :refused(refusal) => refusal.text()
   }
 }
@@ -120,6 +121,7 @@ fn parse_kind(word: Str, name: Str) -> Kind fails Problem {
   unnamed: Kind = match word.lower_ascii() {
     "client deposit" => return :client_deposit(name)
     "purchase" => return :purchase(name)
+    "payout" => return :payout(name)
     "firm deposit" => :firm_deposit
     "repayment" => :repayment
     "withdrawal" => :withdrawal

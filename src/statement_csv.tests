@@ -15,6 +15,7 @@ test "every kind of entry is read" {
     2024-02-01,purchase,300,Yacht
     2024-02-02,withdrawal,0.5,
     2024-03-01,repayment,7,
+    2024-03-02,Payout,9,"lee, ann"
     """)
 
   expect history.clients() == ["Lee, Ann"] and history.assets() == ["Yacht"]
@@ -24,6 +25,7 @@ test "every kind of entry is read" {
     :withdrawal(:asset(0), 300),
     :withdrawal(:spent, 0.50),
     :repayment(7),
+    :payout(1, 9),
   ]
 }
 
@@ -126,6 +128,15 @@ test "two ditto marks don't hide the entry between them" {
     == "line 3: a quote opens here and closes on a later line, hiding an entry between them"
 }
 
+test "two ditto marks don't hide a payout" {
+  text = """
+    date,kind,amount,name,note
+    2024-01-05,client deposit,6,Bo,"
+    2024-01-05,payout,5,Bo,"
+    """
+  expect parse(text) fails BadLine { line: 2, problem: :entry_in_quotes }
+}
+
 test "a stray quote can't turn the first entry into more headings" {
   text = """
     note,date,kind,amount,name,"
@@ -212,14 +223,36 @@ test "a bad entry is refused with its line" {
 test "each refusal says what to mend" {
   start = header + "2024-01-05,firm deposit,92233720368547758.07,\n2024-01-06,"
   expect complaint(start + "deposit,1,Bo")
-    == "line 3: the kind has to be client deposit, firm deposit, repayment, withdrawal or purchase"
+    == "line 3: the kind has to be client deposit, firm deposit, repayment, withdrawal, purchase or payout"
   expect complaint(start + "withdrawal,\"1.2,3\",") == "line 3: expected an amount such as 1234.50"
   expect complaint(start + "{each("firm deposit", "repayment", "withdrawal")},1,Ann")
-    == "line 3: only a client deposit or a purchase has a name, so put a note in another column"
+    == "line 3: only a client deposit, a purchase or a payout has a name, so put a note in another column"
   expect complaint(start + "purchase,1,")
     == "line 3: a client deposit has to name its client, and a purchase its asset"
   expect complaint(start + "repayment,0.01,")
     == "line 3: the deposits add up to more than 92233720368547758.07"
+}
+
+test "a payout of more than the client is owed is refused with that sum" {
+  expect complaint("""
+    date,kind,amount,name
+    2024-01-02,client deposit,100.00,Ann
+    2024-01-03,client deposit,500.00,Bo
+    2024-01-04,payout,37.00,Ann
+    2024-01-05,payout,64.00,Ann
+    """)
+    == "line 5: this pays out more than the 63.00 that the client is owed"
+}
+
+test "a payout to someone who only deposits later is refused, though an asset has their name" {
+  expect complaint("""
+    date,kind,amount,name
+    2024-01-02,client deposit,100.00,Ann
+    2024-01-03,purchase,20.00,Bo
+    2024-01-04,payout,10.00,Bo
+    2024-01-05,client deposit,50.00,Bo
+    """)
+    == "line 4: a payout has to name a client who has already deposited"
 }
 
 test "an amount that could be misread is refused" {
