@@ -2,7 +2,7 @@
 import unicode { Align }
 import ./labels
 import ./ledger { Share }
-import ./money { Money }
+import ./money { Amount, Money }
 import ./statement { Statement }
 import ./tracing { Method, Tracing }
 
@@ -13,51 +13,98 @@ pub fn render(history: Statement) -> Text {
   tracings = Method.all.map(method => tracing.follow(history, method))
   clients = labels.of(history.clients())
   assets = labels.of(history.assets())
+  has_payouts = history.movements.any(movement => movement is :payout(_, _))
 
   var sections: List<Text> = [
     "Remaining in the account: {figure(history.balance)}\n",
     heading("Recovery: money in the account, and in assets at cost")
-      + comparison(clients, tracings),
+      + comparison(clients, tracings, has_payouts),
   ]
+  if has_payouts {
+    sections.push(heading("Payouts made with other owners' money") + payouts(clients, tracings))
+  }
+
   for at, method in Method.all {
-    sections.push(heading(method.title) + whereabouts(clients, tracings[at]))
+    sections.push(heading(method.title) + whereabouts(clients, tracings[at], has_payouts))
     if not assets.is_empty() { sections.push(asset_owners(assets, clients, tracings[at])) }
   }
 
   sections.join("\n")
 }
 
-fn comparison(clients: [Text], tracings: [Tracing]) -> Text {
-  // What a client paid in is the same under every method.
-  paid_in = tracings[0].clients.map(share => share.paid_in)
+fn comparison(clients: [Text], tracings: [Tracing], has_payouts: Bool) -> Text {
+  var titles = payment_titles(has_payouts)
+  for method in Method.all { titles.push(method.title) }
 
-  var rows: List<List<Text>> = [["Client", "Paid in"]], totals: List<Money> = [paid_in.sum()]
-  for at, method in Method.all {
-    rows[0].push(method.title)
-    totals.push(tracings[at].clients.sum(share => share.recovery()))
-  }
-
+  var sheet = Totaled.new("Client", titles)
   for at, client in clients {
-    var amounts: List<Money> = [paid_in[at]]
+    // What a client paid in and was paid is the same under every method.
+    var amounts = payments(tracings[0].clients[at], has_payouts)
     for traced in tracings { amounts.push(traced.clients[at].recovery()) }
-    rows.push(row(client, amounts))
+    sheet.add(client, amounts)
   }
 
-  rows.push(row(labels.total, totals))
-  table_of(rows, label_count: 1)
+  sheet.finish()
 }
 
-fn whereabouts(clients: [Text], traced: Tracing) -> Text {
-  var rows: List<List<Text>> = [["Owner", "Paid in", "In account", "In assets", "Spent"]]
-  var totals = List<Money>.filled(4, 0)
+// Shows whom the accountants might pursue, by the methods that can say.
+fn payouts(clients: [Text], tracings: [Tracing]) -> Text {
+  var titles: List<Text> = ["Paid out"], columns = List<List<Amount>>()
+  for at, method in Method.all {
+    if tracings[at].paid_by_others is some(column) {
+      titles.push(method.title)
+      columns.push(column)
+    }
+  }
+
+  var sheet = Totaled.new("Client", titles)
+  for at, client in clients {
+    var amounts: List<Money> = [tracings[0].clients[at].paid_out]
+    for column in columns { amounts.push(column[at]) }
+    if amounts[0] > 0 { sheet.add(client, amounts) }
+  }
+
+  sheet.finish()
+}
+
+fn whereabouts(clients: [Text], traced: Tracing, has_payouts: Bool) -> Text {
+  var sheet =
+    Totaled.new("Owner", payment_titles(has_payouts) + ["In account", "In assets", "Spent"])
   for_each_owner(clients, traced, (owner, share) => {
-    amounts: List<Money> = [share.paid_in, share.in_account, share.in_assets(), share.spent]
-    rows.push(row(owner, amounts))
-    for column, amount in amounts { totals[column] += amount }
+    sheet.add(
+      owner,
+      payments(share, has_payouts) + [share.in_account, share.in_assets(), share.spent],
+    )
   })
 
-  rows.push(row(labels.total, totals))
-  table_of(rows, label_count: 1)
+  sheet.finish()
+}
+
+fn payment_titles(has_payouts: Bool) -> List<Text> {
+  if has_payouts { ["Paid in", "Paid out"] } else { ["Paid in"] }
+}
+
+fn payments(share: Share, has_payouts: Bool) -> List<Money> {
+  if has_payouts { [share.paid_in, share.paid_out] } else { [share.paid_in] }
+}
+
+// A table of figures that ends with each column's total.
+type Totaled { rows: List<List<Text>>, totals: List<Money> }
+
+fn Totaled.new(label_title: Str, titles: [Text]) -> Totaled {
+  var top: List<Text> = [label_title]
+  top.extend(titles)
+  Totaled { rows: [top], totals: List.filled(titles.size, 0) }
+}
+
+fn Totaled.add(edit self, label: Str, amounts: [Money]) {
+  @rows.push(row(label, amounts))
+  for column, amount in amounts { @totals[column] += amount }
+}
+
+fn Totaled.finish(edit self) -> Text {
+  @rows.push(row(labels.total, @totals))
+  table_of(@rows, label_count: 1)
 }
 
 fn asset_owners(assets: [Text], clients: [Text], traced: Tracing) -> Text {
