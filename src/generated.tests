@@ -19,25 +19,47 @@ const place_names: List<Text> = ["", "", "Yacht", "Bo", "Flat"]
 pub type Client = Int where 1 <= it < owner_count
 pub type Outside = Int where account < it < place_count
 pub type Pennies = Int where 1 <= it <= 5000
-pub type Action = client_pays(Client) | firm_pays | firm_repays | takes_to(Outside)
+
+pub type Action =
+  | client_pays(Client)
+  | firm_pays
+  | firm_repays
+  | takes_to(Outside)
+  | pays_out(Client)
 
 // If `is_respelled`, the name is in capitals and has spaces around it.
 pub data Step { action: Action, pennies: Pennies, is_respelled: Bool = false }
 
-// Cuts each withdrawal down to the balance, since a statement refuses an overdraft.
+// Cuts each withdrawal down to the balance, and each payout to what's owed too, since a statement
+// refuses more.
 pub fn affordable(steps: [Step]) -> List<Step> {
-  var kept = List<Step>(), balance = 0
+  var kept = List<Step>(), balance = 0, owed = List.filled(owner_count, 0)
   for step in steps {
-    if step.action is not :takes_to(_) {
-      kept.push(step)
-      balance += step.pennies
-    } else if Pennies.of(min(step.pennies, balance)) is some(pennies) {
-      kept.push(Step { ..step, pennies })
-      balance -= pennies
+    limit = match step.action {
+      :takes_to(_) => balance
+      :pays_out(client) => min(balance, owed[client])
+      else => step.pennies
     }
+
+    pennies = Pennies.of(min(step.pennies, limit)) else continue
+    kept.push(Step { ..step, pennies })
+    balance += if step.is_outgoing() { -pennies } else { pennies }
+    if step.action is :client_pays(client) { owed[client] += pennies }
+    if step.action is :pays_out(client) { owed[client] -= pennies }
   }
 
   kept
+}
+
+pub fn Step.is_outgoing(self) -> Bool { @action is :takes_to(_) | :pays_out(_) }
+
+// A client's deposits less their payouts, in pennies.
+pub fn owed_after(steps: [Step], client: Int) -> Int {
+  steps.sum(step => match step.action {
+    :client_pays(payer) if payer == client => step.pennies
+    :pays_out(payee) if payee == client => -step.pennies
+    else => 0
+  })
 }
 
 pub fn Step.kind(self) -> Kind {
@@ -47,6 +69,7 @@ pub fn Step.kind(self) -> Kind {
     :firm_repays => :repayment
     :takes_to(1) => :withdrawal
     :takes_to(place) => :purchase(@spelling(place_names[place]))
+    :pays_out(client) => :payout(@spelling(owner_names[client]))
   }
 }
 
@@ -72,6 +95,16 @@ pub fn traced(steps: [Step], method: Method) -> List<List<Int>> {
   }
 
   owned
+}
+
+// Returns the pennies of each owner's payouts that were other owners' money.
+pub fn paid_by_others(steps: [Step], method: Method) -> List<Int> {
+  history = history_of(steps)
+  found = tracing.follow(history, method).paid_by_others else panic("the method gives them")
+
+  var pennies = List.filled(owner_count, 0)
+  for at, client in history.clients() { pennies[number_of(client, owner_names)] = found[at].units }
+  pennies
 }
 
 fn places(share: Share, assets: [Text]) -> List<Int> {

@@ -1,7 +1,8 @@
 // Compares the methods with slow, plain models that share none of their code.
 import random
 import ./generated {
-  Client, Outside, Pennies, Step, account, affordable, owner_count, place_count, traced,
+  Client, Outside, Pennies, Step, account, affordable, owed_after, owner_count, paid_by_others,
+  place_count, traced,
 }
 import ./tracing { Method }
 
@@ -37,23 +38,22 @@ fn fifo_model(steps: [Step]) -> List<List<Int>> {
       :client_pays(client) => arriving[client] = step.pennies
       :firm_pays => arriving[0] = step.pennies
       :firm_repays => arriving = repay_pennies(edit owned, step.pennies, clients, destinations)
-      :takes_to(place) => {
-        found = traced(steps[..at + 1], :fifo)
-        var unpaid = step.pennies
-        while unpaid > 0 {
-          var oldest = queue.pop_front() else panic("the step is affordable")
-          whole = oldest.sum()
-          taken = min(unpaid, whole)
-          for owner, edit held in oldest {
-            charged = found[owner][place] - owned[owner][place]
-            part = charged.clamp(taken * held / whole, (taken * held).ceil_div(whole))
-            held -= part
-            owned[owner][place] += part
-          }
+      :takes_to(place) =>
+        charge_oldest(edit queue, edit owned, place, step.pennies, traced(steps[..at + 1], :fifo))
+      :pays_out(client) => {
+        var rest = step.pennies
+        for i in 0..queue.size {
+          own = min(rest, queue[i][client])
+          queue[i][client] -= own
+          rest -= own
+        }
 
-          expect oldest.sum() == whole - taken
-          unpaid -= taken
-          if taken < whole { queue.push_front(oldest) }
+        found = traced(steps[..at + 1], :fifo)
+        for place in destinations {
+          loss = min(rest, owned[client][place])
+          owned[client][place] -= loss
+          charge_oldest(edit queue, edit owned, place, loss, found)
+          rest -= loss
         }
       }
     }
@@ -66,6 +66,33 @@ fn fifo_model(steps: [Step]) -> List<List<Int>> {
   }
 
   owned
+}
+
+fn charge_oldest(
+  edit queue: Deque<List<Int>>,
+  edit owned: List<List<Int>>,
+  place: Int,
+  pennies: Int,
+  found: [List<Int>],
+) {
+  var unpaid = pennies
+  while unpaid > 0 {
+    var oldest = queue.pop_front() else panic("the step is affordable")
+    whole = oldest.sum()
+    if whole == 0 { continue }
+
+    taken = min(unpaid, whole)
+    for owner, edit held in oldest {
+      charged = found[owner][place] - owned[owner][place]
+      part = charged.clamp(taken * held / whole, (taken * held).ceil_div(whole))
+      held -= part
+      owned[owner][place] += part
+    }
+
+    expect oldest.sum() == whole - taken
+    unpaid -= taken
+    if taken < whole { queue.push_front(oldest) }
+  }
 }
 
 // Hands a repayment out a penny at a time, to whoever is furthest short of their proportion.
@@ -104,17 +131,31 @@ fn rolling_model(steps: [Step]) -> List<List<F64>> {
       :client_pays(client) => owned[client][account] += amount
       :firm_pays => owned[0][account] += amount
       :firm_repays => repay_fractions(edit owned, amount, destinations)
-      :takes_to(place) => {
-        fraction = amount / owned.sum(owner => owner[account])
-        for edit owner in owned {
-          owner[place] += owner[account] * fraction
-          owner[account] *= 1.0 - fraction
+      :takes_to(place) => charge_fractions(edit owned, place, amount)
+      :pays_out(client) => {
+        var rest = amount
+        for place in [account] + destinations {
+          part = min(rest, owned[client][place])
+          owned[client][place] -= part
+          rest -= part
+          if place != account { charge_fractions(edit owned, place, part) }
         }
       }
     }
   }
 
   owned
+}
+
+fn charge_fractions(edit owned: List<List<F64>>, place: Int, amount: F64) {
+  // Floats can leave a speck of a payout to be charged to an empty account.
+  if amount < 1e-6 { return }
+
+  fraction = amount / owned.sum(owner => owner[account])
+  for edit owner in owned {
+    owner[place] += owner[account] * fraction
+    owner[account] *= 1.0 - fraction
+  }
 }
 
 fn repay_fractions(edit owned: List<List<F64>>, amount: F64, destinations: [Int]) {
@@ -136,24 +177,21 @@ fn repay_fractions(edit owned: List<List<F64>>, amount: F64, destinations: [Int]
   owned[0][account] += left
 }
 
-// Pools all that the clients have in each place, and shares it by their deposits.
+// Follows the clients as one, and shares what that has in each place by what each is finally owed.
 fn proportional_model(steps: [Step]) -> List<List<F64>> {
-  rolled = rolling_model(steps)
-  deposits = List.filled_by(owner_count, owner => {
-    steps.sum(step => if step.action is :client_pays(client) and client == owner {
-      step.pennies
-    } else {
-      0
-    })
-  })
+  var owned = rolling_model(steps.map(step => match step.action {
+    :client_pays(_) => Step { ..step, action: :client_pays(1) }
+    :pays_out(_) => Step { ..step, action: :pays_out(1) }
+    else => step
+  }))
 
-  if deposits.sum() == 0 { return rolled }
+  owed = List.filled_by(owner_count, owner => owed_after(steps, owner))
+  if owed.sum() == 0 { return owned }
 
-  var owned = copy rolled
   for place in 0..place_count {
-    pooled = rolled[1..].sum(client => client[place])
+    pooled = owned[1][place]
     for client in 1..owner_count {
-      owned[client][place] = pooled * F64(deposits[client]) / F64(deposits.sum())
+      owned[client][place] = pooled * F64(owed[client]) / F64(owed.sum())
     }
   }
 
@@ -211,11 +249,11 @@ fn expect_within(pennies: F64, steps: [Step]) {
   }
 }
 
-// How many times over the withdrawals have emptied the account.
+// How many times over the withdrawals and payouts have emptied the account.
 fn turnover(steps: [Step]) -> F64 {
   var times = 0.0, balance = 0
   for step in steps {
-    if step.action is :takes_to(_) {
+    if step.is_outgoing() {
       times += F64(step.pennies) / F64(balance)
       balance -= step.pennies
     } else {
@@ -228,12 +266,16 @@ fn turnover(steps: [Step]) -> F64 {
 
 // No entry rounds by a whole penny. Beyond two pennies, the error can only grow with a repayment,
 // which is rounded by itself, or as the account is emptied, which leaves no choice of whom to
-// charge.
+// charge. A payout can hand one client's errors on to the others, and rounds each loss.
 test "rolling and proportional match their exact fractions" (drawn: List<Step>) {
   steps = affordable(drawn)
   withdrawals = F64(steps.count(step => step.action is :takes_to(_)))
   repayments = F64(steps.count(step => step.action is :firm_repays))
-  expect_within(max(1.0, min(withdrawals, 2.0 + turnover(steps)) + repayments), steps)
+  payouts = F64(steps.count(step => step.action is :pays_out(_)))
+  expect_within(
+    max(1.0, min(withdrawals, 2.0 + turnover(steps)) + repayments + 2.0 * payouts),
+    steps,
+  )
 }
 
 test "rounding doesn't build up anywhere over 20,000 entries" {
@@ -257,7 +299,7 @@ type Few = List<Step> where it.size <= 8
 
 // Standing orders are where rounding is likeliest to fall the same way every time.
 test "rounding doesn't build up when the same entries repeat" (payers: Few, drawn: Few) {
-  routine = drawn.filter(step => step.action is not :firm_repays)
+  routine = drawn.filter(step => step.action is not :firm_repays | :pays_out(_))
 
   // Each round's money is all paid in at the start, so the account doesn't run dry.
   var round_deposits = payers.filter(step => step.action is :client_pays(_) | :firm_pays)
@@ -313,7 +355,18 @@ test "partway through a statement, only a repayment gives a client anything back
 
     // The proportional method shares the losses out anew, so there the rule is of the clients'
     // total.
-    if step.action is not :firm_repays {
+    if step.action is :pays_out(payee) {
+      expect after[0][account] >= before[0][account] - step.pennies
+      expect after[0][account] <= before[0][account]
+      if method is not :proportional {
+        for owner in 0..owner_count {
+          expect after[owner][account] <= before[owner][account]
+          for place in 1..place_count {
+            expect owner == payee or after[owner][place] >= before[owner][place]
+          }
+        }
+      }
+    } else if step.action is not :firm_repays {
       for place in 1..place_count {
         expect after[1..].sum(client => client[place]) >= before[1..].sum(client => client[place])
         if method is not :proportional {
@@ -323,5 +376,67 @@ test "partway through a statement, only a repayment gives a client anything back
     }
 
     before = after
+  }
+}
+
+test "a payout charges the others, to the penny, as withdrawals of the client's losses would" (
+  drawn: List<Step>,
+) {
+  method = each(Method.fifo, :rolling)
+  steps = affordable(drawn)
+  var by_others = List.filled(owner_count, 0)
+  for at, step in steps {
+    :pays_out(client) = step.action else continue
+    var had = traced(steps[..at], method)[client], rest = step.pennies, instead = copy steps[..at]
+    by_others[client] += max(step.pennies - had[account], 0)
+    for place in [account] + destinations_of(steps) {
+      pennies = Pennies.of(min(rest, had[place])) else continue
+      instead.push(Step {
+        action: if place == account { step.action } else { :takes_to(place) },
+        pennies,
+      })
+
+      had[place] -= pennies
+      rest -= pennies
+    }
+
+    var expected = traced(instead, method)
+    expected[client] = had
+    expect traced(steps[..at + 1], method) == expected
+  }
+
+  expect paid_by_others(steps, method) == by_others
+}
+
+test "a payout that the client's own money covers takes nothing from anyone else" (
+  drawn: List<Step>,
+  client: Client,
+  most: Pennies,
+) {
+  method = each(Method.fifo, :rolling)
+  steps = affordable(drawn)
+  var expected = traced(steps, method)
+  pennies = Pennies.of(min(most, expected[client][account])) else return
+  expected[client][account] -= pennies
+  expect traced(steps + [Step { action: :pays_out(client), pennies }], method) == expected
+}
+
+test "all that a client is owed is in the account, in an asset or spent" (
+  drawn: List<Step>,
+  method: Method,
+) {
+  steps = affordable(drawn)
+  found = traced(steps, method)
+  for client in 1..owner_count { expect found[client].sum() == owed_after(steps, client) }
+}
+
+test "with no withdrawal or purchase, every client has just what they're owed" (
+  drawn: List<Step>,
+  method: Method,
+) {
+  steps = affordable(drawn.filter(step => step.action is not :takes_to(_)))
+  found = traced(steps, method)
+  for client in 1..owner_count {
+    expect found[client] == [owed_after(steps, client), 0, 0, 0, 0]
   }
 }

@@ -1,4 +1,4 @@
-import ./generated { Step, affordable, history_of }
+import ./generated { Step, affordable, history_of, owner_count }
 import ./helpers { entry, statement_of }
 
 // The report's lines, each split into its cells.
@@ -129,6 +129,7 @@ test "every figure in a report is the traced one, beside the right name" (drawn:
   var expected: List<List<Text>> = [["Remaining in the account: {shown(history.balance)}"]]
   expected.push(["Recovery: money in the account, and in assets at cost"])
   expected += expected_recoveries(history)
+  if has_a_payout(history) { expected += expected_payouts(history) }
   for method in Method.all {
     expected.push([method.title])
     expected += expected_shares(history, tracing.follow(history, method))
@@ -140,13 +141,20 @@ test "every figure in a report is the traced one, beside the right name" (drawn:
 
 // That tracing never overflows isn't proved, and the other generated amounts are small.
 test "a statement whose deposits reach the largest total is reported" (drawn: List<(Step, u8)>) {
-  var history = Statement.new(), room = Int.max_value()
+  var history = Statement.new(), room = Int.max_value(), owed = List.filled(owner_count, 0)
   for (step, divisor) in drawn {
-    is_outgoing = step.action is :takes_to(_)
-    pennies = (if is_outgoing { history.balance.units } else { room }) / (1 + Int(divisor))
+    most = match step.action {
+      :takes_to(_) => history.balance.units
+      :pays_out(client) => min(history.balance.units, owed[client])
+      else => room
+    }
+
+    pennies = most / (1 + Int(divisor))
     if pennies == 0 { continue }
     history.add(entry(step.kind(), Money.units(pennies)))
-    if not is_outgoing { room -= pennies }
+    if not step.is_outgoing() { room -= pennies }
+    if step.action is :client_pays(client) { owed[client] += pennies }
+    if step.action is :pays_out(client) { owed[client] -= pennies }
   }
 
   expect render(history).starts_with("Remaining in the account: {shown(history.balance)}\n")
@@ -156,11 +164,31 @@ fn shown(amount: Money) -> Text {
   "{(amount.units / 100).with_commas()}.{(amount.units % 100).zero_pad(2)}"
 }
 
-fn with_total(labels: [Text], amounts: [List<Money>]) -> List<List<Text>> {
-  var rows = List<List<Text>>(), totals = List<Money>.filled(4, 0)
+fn has_a_payout(history: Statement) -> Bool {
+  history.movements.any(movement => movement is :payout(_, _))
+}
+
+// The payouts come from the statement, and not from the tracing.
+fn paid_to(history: Statement, owner: Int) -> Money {
+  history.movements.sum(movement => match movement {
+    :payout(client, amount) if client == owner => amount
+    else => 0
+  })
+}
+
+fn without_payouts_if_none(history: Statement, take rows: List<List<Text>>) -> List<List<Text>> {
+  if not has_a_payout(history) {
+    for edit cells in rows { _ = cells.remove(2) }
+  }
+
+  rows
+}
+
+fn with_total(titles: [Text], labels: [Text], amounts: [List<Money>]) -> List<List<Text>> {
+  var rows: List<List<Text>> = [copy titles], totals = List<Money>.filled(titles.size - 1, 0)
   for at, label in labels {
     rows.push([label] + amounts[at].map(shown))
-    for column in 0..4 { totals[column] += amounts[at][column] }
+    for column in 0..totals.size { totals[column] += amounts[at][column] }
   }
 
   rows.push(["Total"] + totals.map(shown))
@@ -171,13 +199,37 @@ fn expected_recoveries(history: Statement) -> List<List<Text>> {
   var amounts = List.filled(history.clients().size, List<Money>())
   for method in Method.all {
     for at, share in tracing.follow(history, method).clients {
-      if method is :fifo { amounts[at].push(share.paid_in) }
-      amounts[at].push(share.paid_in - share.spent)
+      if method is :fifo { amounts[at] = [share.paid_in, paid_to(history, at + 1)] }
+      amounts[at].push(share.paid_in - paid_to(history, at + 1) - share.spent)
     }
   }
 
-  titles: List<Text> = ["Client", "Paid in", "First in, first out", "Proportional", "Rolling"]
-  [titles] + with_total(history.clients(), amounts)
+  titles: List<Text> = [
+    "Client",
+    "Paid in",
+    "Paid out",
+    "First in, first out",
+    "Proportional",
+    "Rolling",
+  ]
+  without_payouts_if_none(history, with_total(titles, history.clients(), amounts))
+}
+
+fn expected_payouts(history: Statement) -> List<List<Text>> {
+  by_fifo = tracing.follow(history, :fifo).paid_by_others else panic("it gives them")
+  by_rolling = tracing.follow(history, :rolling).paid_by_others else panic("it gives them")
+
+  var payees = List<Text>(), amounts = List<List<Money>>()
+  for at, client in history.clients() {
+    if history.movements.any(movement => movement is :payout(payee, _) and payee == at + 1) {
+      payees.push(client)
+      amounts.push([paid_to(history, at + 1), by_fifo[at], by_rolling[at]])
+    }
+  }
+
+  var rows: List<List<Text>> = [["Payouts made with other owners' money"]]
+  rows += with_total(["Client", "Paid out", "First in, first out", "Rolling"], payees, amounts)
+  rows
 }
 
 fn expected_shares(history: Statement, traced: Tracing) -> List<List<Text>> {
@@ -187,10 +239,15 @@ fn expected_shares(history: Statement, traced: Tracing) -> List<List<Text>> {
     shares.push(traced.firm)
   }
 
-  amounts: List<List<Money>> =
-    shares.map(share => [share.paid_in, share.in_account, share.stakes.sum(), share.spent])
-  var rows: List<List<Text>> = [["Owner", "Paid in", "In account", "In assets", "Spent"]]
-  rows += with_total(owners, amounts)
+  amounts: List<List<Money>> = shares.map(share => [
+    share.paid_in,
+    share.paid_out,
+    share.in_account,
+    share.stakes.sum(),
+    share.spent,
+  ])
+  titles: List<Text> = ["Owner", "Paid in", "Paid out", "In account", "In assets", "Spent"]
+  var rows = without_payouts_if_none(history, with_total(titles, owners, amounts))
 
   if not history.assets().is_empty() { rows.push(["Asset", "Owner", "Stake", "Share"]) }
   for asset, name in history.assets() {
