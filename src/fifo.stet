@@ -6,7 +6,7 @@ import ./queue {
   Lot, is_charged_in_turn, is_drawn_from, is_in_order, is_queue_of, is_reached_in_turn, is_tail_of,
   take_oldest, take_turn,
 }
-import ./repaid { Repaid }
+import ./fund { Fund }
 import ./rules { accounts_for, keeps_each_ceiling, keeps_newest_deposits }
 import ./statement { Destination, Movement, balance_after }
 import ./steps { is_reached, is_withdrawal, reach_next }
@@ -45,7 +45,7 @@ pub fn follow(movements: [Movement], owner_count: Size, asset_count: Size) -> Le
         books.deposit(owner, amount)
         lots.push_back(:deposit(owner, amount))
       }
-      :repayment(amount) => lots.push_back(:repayment(Repaid.new(books.repay(amount))))
+      :repayment(amount) => lots.push_back(:repayment(Fund.new(books.repay(amount))))
       :withdrawal(to, amount) => withdraw(edit books, edit lots, edit series, to, amount)
       :payout(client, amount) => {
         gone = arrived - lots.size
@@ -137,6 +137,6 @@ fn take_from(
       books.charge(owner, to, amount)
       left -= amount
     }
-    :repayment(repaid) => repaid.withdraw(edit books, edit series, to, amount)
+    :repayment(fund) => fund.withdraw(edit books, edit series, to, amount)
   }
 }

@@ -2,20 +2,20 @@
 import ./ledger { Ledger }
 import ./money { Amount, Money }
 import ./pro_rata { is_proportional }
-import ./repaid { Repaid }
+import ./fund { Fund }
 import ./rules { deposited_last }
 import ./statement { Movement }
 import ./steps { is_step }
 
 // What's left of one payment into the account.
-pub type Lot = deposit(owner: Size, amount: Amount) | repayment(Repaid)
+pub type Lot = deposit(owner: Size, amount: Amount) | repayment(Fund)
 
 pub fn Lot.amount(self) -> Amount {
   claim result == @total()
 
   match self {
     :deposit(_, amount) => amount
-    :repayment(repaid) => repaid.amount()
+    :repayment(fund) => fund.amount()
   }
 }
 
@@ -28,7 +28,7 @@ fn Lot.take_own(edit self, owner: Size, limit: Amount) -> Amount {
       left -= taken
       taken
     }
-    :repayment(repaid) => repaid.take_own(owner, limit)
+    :repayment(fund) => fund.take_own(owner, limit)
   }
 }
 
@@ -49,7 +49,7 @@ pub spec fn Lot.total(self) -> Money {
 
   match self {
     :deposit(_, amount) => amount
-    :repayment(repaid) => repaid.total()
+    :repayment(fund) => fund.total()
   }
 }
 
@@ -58,7 +58,7 @@ pub spec fn Lot.held(self, owner: Int) -> Money {
 
   match self {
     :deposit(payer, amount) => if payer == owner { amount } else { 0 }
-    :repayment(repaid) => repaid.held(owner)
+    :repayment(fund) => fund.held(owner)
   }
 }
 

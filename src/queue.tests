@@ -1,7 +1,7 @@
 const ann = 1
 const bo = 2
 
-fn repayment(credits: [Amount]) -> Lot { :repayment(Repaid.new(credits)) }
+fn repayment(credits: [Amount]) -> Lot { :repayment(Fund.new(credits)) }
 
 test "an owner's oldest money is taken first, and other money keeps its place" {
   var lots = Deque<Lot>.of([

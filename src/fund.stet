@@ -1,33 +1,33 @@
-// What's left in the account of one repayment. It's all of one age, so its owners share its losses.
+// Money in the account whose owners share its losses, such as what's left of one repayment.
 import ./ledger { Ledger }
 import ./money { Amount, Money }
 import ./pro_rata { Series, is_proportional }
 import ./statement { Destination }
 import ./steps { is_withdrawal }
 
-// Lists only the owners whom the repayment credited, in the order of their numbers. One whose part
+// Lists only the owners who began with a part, in the order of their numbers. One whose part
 // has run out stays listed, so that their rounding drift leaves with the rest of the money.
-pub type Repaid { owners: List<Size>, holdings: List<Amount> }
+pub type Fund { owners: List<Size>, holdings: List<Amount> }
   claim @owners.size == @holdings.size
   claim every i in 0..@owners.size {
     every j in 0..i { @owners[j] < @owners[i] }
   }
 
-pub spec fn Repaid.total(self) -> Money {
+pub spec fn Fund.total(self) -> Money {
   claim result >= 0
 
   @holdings.sum()
 }
 
-pub spec fn Repaid.held(self, owner: Int) -> Money {
+pub spec fn Fund.held(self, owner: Int) -> Money {
   claim 0 <= result <= @total()
 
   at = @owners.find_where(listed => listed == owner) else return 0
   @holdings[at]
 }
 
-// `credits` has what the repayment gave each owner.
-pub fn Repaid.new(credits: [Amount]) -> Repaid {
+// `credits` has each owner's part.
+pub fn Fund.new(credits: [Amount]) -> Fund {
   claim result.total() == credits.sum()
   claim every owner, credit in credits { result.held(owner) == credit }
 
@@ -39,17 +39,17 @@ pub fn Repaid.new(credits: [Amount]) -> Repaid {
     }
   }
 
-  Repaid { owners, holdings }
+  Fund { owners, holdings }
 }
 
-pub fn Repaid.amount(self) -> Amount {
+pub fn Fund.amount(self) -> Amount {
   claim result == @total()
 
   @holdings.sum()
 }
 
 // Takes as much of one owner's part as there is, up to `limit`, and returns what it took.
-pub fn Repaid.take_own(edit self, owner: Size, limit: Amount) -> Amount {
+pub fn Fund.take_own(edit self, owner: Size, limit: Amount) -> Amount {
   at = @owners.partition_point(listed => listed < owner)
   if @owners.get(at) != owner { return 0 }
 
@@ -59,7 +59,7 @@ pub fn Repaid.take_own(edit self, owner: Size, limit: Amount) -> Amount {
 }
 
 // Charges the owners in proportion to what each still has here.
-pub fn Repaid.withdraw(
+pub fn Fund.withdraw(
   edit self,
   edit books: Ledger,
   edit series: Series,
