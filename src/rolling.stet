@@ -1,5 +1,6 @@
 // The rolling charge: every withdrawal reduces all the present owners in proportion to what they
 // hold.
+import ./fund { Fund }
 import ./ledger { Ledger, destination_at }
 import ./money { Amount }
 import ./pro_rata { Series }
@@ -41,8 +42,14 @@ pub fn follow(movements: [Movement], owner_count: Size, asset_count: Size) -> Le
 
 fn pay_out(edit books: Ledger, edit series: Series, client: Size, amount: Amount) {
   losses = books.pay_out(client, amount)
+  if losses.is_empty() { return }
+
+  // There can be a loss for every asset, so those who have nothing to be charged are left out once.
+  var present = Fund.new(books.holdings())
   for at, loss in losses {
-    if loss > 0 { withdraw(edit books, edit series, destination_at(at), loss) }
+    if loss > 0 {
+      present.withdraw(edit books, edit series, destination_at(at), loss)
+    }
   }
 }
 
