@@ -1,4 +1,5 @@
 // Divides an amount in proportion to weights, in whole pennies.
+import sorted
 import ./money { Amount, Money }
 import ./statement { Destination }
 
@@ -128,10 +129,15 @@ pub fn Series.split_among(
   }
 
   // The odd pennies go to those who have too much in the account, or too little at the destination.
-  inexact.sort_by_int(at => {
+  ranks = List.filled_by(holdings.size, at => {
     holder = holder_at(at)
     gone[holder].clamp(-most_pull, most_pull) - @in_account[holder]
   })
+
+  // It only matters who is ahead of the cut, which is quicker to find than their order.
+  if odd_pennies > 0 {
+    sorted.select_nth(edit inexact, odd_pennies - 1, (a, b) => (ranks[a], a) < (ranks[b], b))
+  }
 
   chosen = inexact[..odd_pennies]
   round_up(edit parts, chosen)
