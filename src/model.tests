@@ -295,6 +295,22 @@ test "rounding doesn't build up anywhere over 20,000 entries" {
   expect gap(traced(steps, :proportional), proportional_model(steps), account) < 2.0
 }
 
+test "rounding doesn't build up over 20,000 entries with payouts" {
+  var rng = random.new(each(1, 2, 3)), steps = List<Step>()
+  for _ in 0..20_000 {
+    step = match rng.below(100) {
+      0 => Step { action: :firm_pays, pennies: 1 + rng.below(5000) }
+      1..=20 => Step { action: :client_pays(1 + rng.below(4)), pennies: 1 + rng.below(2000) }
+      21..=40 => Step { action: :pays_out(1 + rng.below(4)), pennies: 1 + rng.below(5000) }
+      else => Step { action: :takes_to(1 + rng.below(4)), pennies: 1 + rng.below(5) }
+    }
+
+    steps.push(step)
+  }
+
+  expect_within(2.0, affordable(steps))
+}
+
 type Few = List<Step> where it.size <= 8
 
 // Standing orders are where rounding is likeliest to fall the same way every time.
