@@ -1,10 +1,12 @@
 // First in, first out (the rule in Clayton's Case): the oldest money leaves first.
 import ./ledger { Ledger, destination_at }
 import ./money { Amount, Money }
+import ./payouts { halves_make_a_payout, has_taken_over, is_payout, take_over_next }
 import ./pro_rata { Series }
 import ./queue {
   Lot, is_charged_in_turn, is_drawn_from, is_in_order, is_queue_of, is_reached_in_turn, is_tail_of,
-  take_oldest, take_turn,
+  has_none_before, is_payout_in_turn, is_remnant_of, is_tail_but_for, is_taken_over_in_turn,
+  losing_oldest, take_oldest, take_over_next_in_turn, take_turn,
 }
 import ./fund { Fund }
 import ./rules { accounts_for, keeps_each_ceiling, keeps_newest_deposits }
@@ -37,6 +39,9 @@ pub fn follow(movements: [Movement], owner_count: Size, asset_count: Size) -> Le
     invariant is_queue_of(lots.items(), books)
     invariant is_in_order(lots.items(), movements[..at])
     invariant is_reached_in_turn(books, lots.items(), movements[..at])
+    invariant arrived >= lots.size and every owner, count in searched {
+      count <= arrived and has_none_before(lots.items(), owner, count - (arrived - lots.size))
+    }
 
     spec before = books
     spec queued = lots.items()
@@ -49,10 +54,8 @@ pub fn follow(movements: [Movement], owner_count: Size, asset_count: Size) -> Le
       :withdrawal(to, amount) => withdraw(edit books, edit lots, edit series, to, amount)
       :payout(client, amount) => {
         gone = arrived - lots.size
-        own = min(amount, books.shares[client].in_account)
-        searched[client] =
-          gone + take_oldest(edit lots, client, own, from: max(searched[client] - gone, 0))
-        pay_out(edit books, edit lots, edit series, client, amount)
+        from = max(searched[client] - gone, 0)
+        searched[client] = gone + pay_out(edit books, edit lots, edit series, client, amount, from)
       }
     }
 
@@ -66,17 +69,62 @@ pub fn follow(movements: [Movement], owner_count: Size, asset_count: Size) -> Le
   books
 }
 
-// The client's own part of the payout has already left the queue.
+// The client has no money ahead of the lot at `from`. Returns the same for their next payout, by
+// the lots' places before this one.
 fn pay_out(
   edit books: Ledger,
   edit lots: Deque<Lot>,
   edit series: Series,
   client: Size,
   amount: Amount,
-) {
+  from: Size,
+) -> Size {
+  proved require is_queue_of(lots.items(), books)
+  proved require from <= lots.size, has_none_before(lots.items(), client, from)
+  spec before = old books
+  spec queued = (old lots).items()
+
+  claim is_payout(before, books, client, amount)
+  claim is_payout_in_turn(before, books, queued, lots.items(), client, amount)
+  claim is_queue_of(lots.items(), books) and is_remnant_of(lots.items(), queued)
+  claim is_tail_but_for(lots.items(), queued, client, amount)
+  claim result <= queued.size
+  claim has_none_before(lots.items(), client, result - (queued.size - lots.size))
+
+  own = min(amount, books.shares[client].in_account)
+  next = take_oldest(edit lots, client, own, from)
   losses = books.pay_out(client, amount)
+  spec paid = books
+  spec left = lots.items()
+  proof losing_oldest(left, queued, client, own)
+
+  take_over(edit books, edit lots, edit series, losses)
+  proof halves_make_a_payout(before, paid, books, client, amount, losses)
+  next
+}
+
+fn take_over(edit books: Ledger, edit lots: Deque<Lot>, edit series: Series, losses: [Amount]) {
+  proved require is_queue_of(lots.items(), books)
+  spec start = old books
+  spec first = (old lots).items()
+
+  claim has_taken_over(books, start, losses)
+  claim is_taken_over_in_turn(books, lots.items(), start, first, losses)
+  claim is_queue_of(lots.items(), books)
+  claim is_tail_of(lots.items(), first) and is_remnant_of(lots.items(), first)
+
   for at, loss in losses {
-    withdraw(edit books, edit lots, edit series, destination_at(at), loss)
+    invariant has_taken_over(books, start, losses[..at])
+    invariant is_taken_over_in_turn(books, lots.items(), start, first, losses[..at])
+    invariant is_queue_of(lots.items(), books)
+    invariant is_tail_of(lots.items(), first) and is_remnant_of(lots.items(), first)
+
+    spec before = books
+    spec queued = lots.items()
+    to = destination_at(at)
+    withdraw(edit books, edit lots, edit series, to, loss)
+    proof take_over_next(start, before, books, losses, to)
+    proof take_over_next_in_turn(start, first, before, books, queued, lots.items(), losses, to)
   }
 }
 
@@ -91,6 +139,7 @@ fn withdraw(
   claim is_withdrawal(old books, books, to, amount)
   claim is_queue_of(lots.items(), books) and is_tail_of(lots.items(), (old lots).items())
   claim is_drawn_from(lots.items(), (old lots).items())
+  claim is_remnant_of(lots.items(), (old lots).items())
 
   spec before = books
   spec queued = lots.items()

@@ -50,6 +50,11 @@ pub fn Fund.amount(self) -> Amount {
 
 // Takes as much of one owner's part as there is, up to `limit`, and returns what it took.
 pub fn Fund.take_own(edit self, owner: Size, limit: Amount) -> Amount {
+  claim result == min(limit, (old self).held(owner)) and @total() == (old self).total() - result
+  claim every other: Int {
+    @held(other) == (old self).held(other) - if other == owner { result } else { 0 }
+  }
+
   at = @owners.partition_point(listed => listed < owner)
   if @owners.get(at) != owner { return 0 }
 

@@ -1,6 +1,7 @@
 // Where each owner's money is. Every method keeps its books here, and decides only who is charged
 // for a withdrawal.
 import ./money { Amount, Money }
+import ./payouts { given_up, is_half_paid, loss_at }
 import ./pro_rata { is_proportional }
 import ./statement { Destination, firm }
 import ./steps { is_deposit, is_repayment, owed_before, restored_to }
@@ -16,11 +17,8 @@ pub type Share {
 }
   claim @paid_in == @paid_out + @in_account + @spent + @stakes.sum()
 
-pub fn Share.owed(self) -> Amount {
-  claim result == @paid_in - @paid_out
-
-  @paid_in - @paid_out
-}
+// What the owner has paid in, less what they've been paid.
+pub fn Share.owed(self) -> Amount { @paid_in - @paid_out }
 
 // The owner's stakes in all the assets, at cost.
 pub fn Share.in_assets(self) -> Money { @stakes.sum() }
@@ -50,8 +48,18 @@ pub fn Share.gone_to(self, destination: Destination) -> Amount {
   }
 }
 
+// How much of the share went to the first `count` destinations.
+pub spec fn Share.gone_before(self, count: Int) -> Money {
+  if 1 <= count <= @stakes.size + 1 { @spent + @stakes[..count - 1].sum() } else { 0 }
+}
+
+pub spec fn Share.has_same_payouts(self, before: Share) -> Bool {
+  @paid_out == before.paid_out and @paid_by_others == before.paid_by_others
+}
+
 pub spec fn Share.has_moved(self, before: Share, destination: Destination, amount: Money) -> Bool {
   @paid_in == before.paid_in
+    and @has_same_payouts(before)
     and @stakes.size == before.stakes.size
     and @in_account == before.in_account - amount
     and every to: Destination {
@@ -135,7 +143,10 @@ pub spec fn Ledger.has_taken_in(self, before: Ledger, amount: Money) -> Bool {
 pub fn Ledger.new(owner_count: Size, asset_count: Size) -> Ledger {
   require owner_count > 0
   claim result.shares.size == owner_count and result.asset_count == asset_count
-  claim every share in result.shares { share.paid_in == 0 and share.in_account == 0 }
+  claim every share in result.shares {
+    share.paid_in == 0 and share.in_account == 0 and share.paid_by_others == 0
+  }
+
   claim result.balance() == 0 and every to: Destination { result.total_at(to) == 0 }
 
   empty = Share { stakes: List.filled(asset_count, 0) }
@@ -202,14 +213,33 @@ pub fn Ledger.charge(edit self, owner: Size, to: Destination, amount: Amount) {
 // charged each of those to the other owners, as a withdrawal.
 pub fn Ledger.pay_out(edit self, client: Size, amount: Amount) -> List<Amount> {
   require client != firm, amount <= @shares[client].owed()
+  spec before = old self
+  spec was = before.shares[client]
+
+  claim is_half_paid(before, self, client, amount, result)
 
   by_others: Amount = max(amount - @shares[client].in_account, 0)
   var losses = List<Amount>(), uncovered = by_others
   while uncovered > 0 {
+    invariant @shares.size == before.shares.size and @asset_count == before.asset_count
+    invariant losses.size <= @asset_count + 1
+    invariant uncovered == by_others - losses.sum()
+    invariant uncovered == max(by_others - was.gone_before(losses.size), 0)
+    invariant uncovered > 0
+      or every to: Destination { position(to) < losses.size or given_up(was, to, amount) == 0 }
+    invariant @shares[client].in_account == was.in_account + losses.sum()
+    invariant @shares[client].paid_in == was.paid_in and @shares[client].has_same_payouts(was)
+    invariant every other, share in @shares { other == client or share == before.shares[other] }
+    invariant @balance() == before.balance() + losses.sum()
+    invariant every to: Destination {
+      @shares[client].at(to) == was.at(to) - loss_at(losses, to)
+        and @total_at(to) == before.total_at(to) - loss_at(losses, to)
+        and (position(to) >= losses.size or loss_at(losses, to) == given_up(was, to, amount))
+    }
+
     to = destination_at(losses.size)
     loss = min(uncovered, @shares[client].gone_to(to))
-    @shares[client].move_out(to, -loss)
-    @all_clients.move_out(to, -loss)
+    @move_back(client, to, loss)
     losses.push(loss)
     uncovered -= loss
   }
@@ -217,6 +247,21 @@ pub fn Ledger.pay_out(edit self, client: Size, amount: Amount) -> List<Amount> {
   @shares[client].pay_out(amount, by_others)
   @all_clients.pay_out(amount, by_others)
   losses
+}
+
+fn Ledger.move_back(edit self, client: Size, from: Destination, amount: Amount) {
+  require client != firm
+  claim @shares.size == old @shares.size and @asset_count == old @asset_count
+  claim @balance() == (old self).balance() + amount
+  claim every to: Destination {
+    @total_at(to) == (old self).total_at(to) - if to == from { amount } else { 0 }
+  }
+
+  claim @shares[client].has_moved((old self).shares[client], from, -amount)
+  claim every other, share in @shares { other == client or share == (old self).shares[other] }
+
+  @shares[client].move_out(from, -amount)
+  @all_clients.move_out(from, -amount)
 }
 
 // Takes in a repayment, and returns how much of it went to each owner.
@@ -240,6 +285,7 @@ pub fn Ledger.repay(edit self, amount: Amount) -> List<Amount> {
   for done, destination in @destinations() {
     invariant @has_taken_in(before, amount) and @has_favored_clients(before)
     invariant @shares[firm].paid_in == before.shares[firm].paid_in + amount
+    invariant @shares[firm].has_same_payouts(before.shares[firm])
     invariant @shares[firm].in_account == before.shares[firm].in_account + unused
     invariant unused == max(amount - owed_before(before, done), 0)
     invariant every to: Destination {
@@ -273,10 +319,11 @@ pub spec fn Ledger.has_left_alone(self, before: Ledger, to: Destination) -> Bool
     and every client in 1..@shares.size { @shares[client].at(to) == before.shares[client].at(to) }
 }
 
-// No client has paid in more, or has lost anything more from the account.
+// No client has paid in or been paid more, or has lost anything more from the account.
 pub spec fn Ledger.has_favored_clients(self, before: Ledger) -> Bool {
   @shares.size == before.shares.size and every client in 1..@shares.size {
     @shares[client].paid_in == before.shares[client].paid_in
+      and @shares[client].has_same_payouts(before.shares[client])
       and @shares[client].in_account >= before.shares[client].in_account
       and every to: Destination { @shares[client].at(to) <= before.shares[client].at(to) }
   }

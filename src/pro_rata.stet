@@ -129,17 +129,12 @@ pub fn Series.split_among(
   }
 
   // The odd pennies go to those who have too much in the account, or too little at the destination.
-  ranks = List.filled_by(holdings.size, at => {
+  ranks = inexact.map(at => {
     holder = holder_at(at)
     gone[holder].clamp(-most_pull, most_pull) - @in_account[holder]
   })
 
-  // It only matters who is ahead of the cut, which is quicker to find than their order.
-  if odd_pennies > 0 {
-    sorted.select_nth(edit inexact, odd_pennies - 1, (a, b) => (ranks[a], a) < (ranks[b], b))
-  }
-
-  chosen = inexact[..odd_pennies]
+  chosen = lowest(odd_pennies, inexact, ranks)
   round_up(edit parts, chosen)
   for at in chosen {
     @in_account[holder_at(at)] -= penny
@@ -147,6 +142,34 @@ pub fn Series.split_among(
   }
 
   parts
+}
+
+// Returns the `count` candidates whose ranks are lowest, with a tie going to the earlier. Finding
+// the cutoff is quicker than sorting them all.
+fn lowest(count: Int, candidates: [Size], ranks: [Int]) -> List<Size> {
+  proved require candidates.all_distinct(i => i)
+  claim result.size == count and result.all_distinct(i => i)
+  claim every i in result { candidates.has(i) }
+
+  if count == 0 { return [] }
+
+  var by_rank = copy ranks
+  sorted.select_nth(edit by_rank, count - 1, (a, b) => a < b)
+  cutoff = by_rank[count - 1]
+
+  var chosen = List<Size>(), ties = by_rank[..count].count(rank => rank == cutoff)
+  for at, candidate in candidates {
+    invariant chosen.all_distinct(i => i) and every i in chosen { candidates[..at].has(i) }
+
+    if ranks[at] < cutoff or (ranks[at] == cutoff and ties > 0) { chosen.push(candidate) }
+    if ranks[at] == cutoff { ties -= 1 }
+  }
+
+  if chosen.size != count {
+    panic("just that many are ahead of the cutoff, or tie for it")
+  }
+
+  chosen
 }
 
 // Returns the quotient and the remainder of `amount * weight / whole`.

@@ -59,3 +59,10 @@ test "the largest amounts don't overflow" {
   var series = Series.new(2)
   expect series.split(most - 0.01, [most - 0.01, 0.01], :spent) == [most - 0.02, 0.01]
 }
+
+test "the lowest ranks are those that a stable sort puts first" (drawn: List<u8>, pick: u8) {
+  ranks = drawn.map(rank => Int(rank) % 5 - 2)
+  candidates = List<Size>.filled_by(ranks.size, at => at)
+  count = Int(pick) % (ranks.size + 1)
+  expect lowest(count, candidates, ranks) == candidates.sorted_by(at => ranks[at])[..count].sorted()
+}

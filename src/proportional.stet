@@ -102,6 +102,7 @@ spec fn is_pooled(
   owed.size > 0
     and payouts.size == owed.size
     and owed[firm] == 0
+    and paid_to(movements, firm) == paid_to(pooled, firm) + payouts[firm]
     and payouts[firm] == 0
     and owed.sum() == deposited(pooled, body) - paid_to(pooled, body)
     and (every client in 1..owed.size {
@@ -121,7 +122,7 @@ fn share_out(whole: Share, owed: [Amount]) -> Ledger {
   claim result.shares.size == owed.size and result.asset_count == whole.stakes.size
   claim result.balance() == whole.in_account
   claim every to: Destination { result.total_at(to) == whole.at(to) }
-  claim every owner, share in result.shares { share.paid_in == owed[owner] }
+  claim every owner, share in result.shares { share.paid_in == owed[owner] and share.paid_out == 0 }
   claim pro_rata.is_split(result.holdings(), whole.in_account, owed)
   claim every owner, share in result.shares {
     is_nearly_proportional(
@@ -168,10 +169,29 @@ fn share_out(whole: Share, owed: [Amount]) -> Ledger {
 
 // Records the money that each client paid in and has had back.
 fn add_payouts(edit books: Ledger, payouts: [Amount]) {
+  proved require payouts.size == books.shares.size
+  spec before = old books
+
+  claim books.has_taken_in(before, 0) and books.shares[firm] == before.shares[firm]
+  claim every client in 1..payouts.size {
+    has_had_back(books.shares[client], before.shares[client], payouts[client])
+  }
+
   for client in 1..payouts.size {
+    invariant books.has_taken_in(before, 0) and books.shares[firm] == before.shares[firm]
+    invariant every i in 1..client { has_had_back(books.shares[i], before.shares[i], payouts[i]) }
+    invariant every i in client..payouts.size { books.shares[i] == before.shares[i] }
+
     books.deposit(client, payouts[client])
     _ = books.pay_out(client, payouts[client])
   }
+}
+
+spec fn has_had_back(share: Share, before: Share, amount: Amount) -> Bool {
+  share.paid_in == before.paid_in + amount
+    and share.paid_out == before.paid_out + amount
+    and share.in_account == before.in_account
+    and every to: Destination { share.at(to) == before.at(to) }
 }
 
 fn deposit_each(edit books: Ledger, amounts: [Amount]) {
@@ -194,6 +214,7 @@ fn deposit_each(edit books: Ledger, amounts: [Amount]) {
 
 spec fn has_paid(share: Share, before: Share, amount: Amount) -> Bool {
   share.paid_in == before.paid_in + amount
+    and share.paid_out == before.paid_out
     and share.in_account == before.in_account + amount
     and share.spent == before.spent
 }
@@ -206,12 +227,16 @@ fn withdraw_all(edit books: Ledger, share: Share) {
   claim books.shares.size == before.shares.size and books.asset_count == before.asset_count
   claim books.balance() == before.balance() - (share.owed() - share.in_account)
   claim every to: Destination { books.total_at(to) == before.total_at(to) + share.at(to) }
-  claim every i in 0..books.shares.size { books.shares[i].paid_in == before.shares[i].paid_in }
+  claim every i in 0..books.shares.size {
+    books.shares[i].paid_in == before.shares[i].paid_in
+      and books.shares[i].paid_out == before.shares[i].paid_out
+  }
+
   claim has_shared_spending(before, books, share.spent)
 
   var series = Series.new(books.shares.size)
   for done, destination in books.destinations() {
-    invariant books.balance() == before.balance() - gone_before(share, done)
+    invariant books.balance() == before.balance() - share.gone_before(done)
     invariant every to: Destination {
       books.total_at(to) == before.total_at(to) + if position(to) < done { share.at(to) } else { 0 }
     }
@@ -235,15 +260,6 @@ spec fn has_shared_spending(before: Ledger, after: Ledger, amount: Money) -> Boo
   }
 }
 
-// How much of the share went to the first `count` destinations.
-spec fn gone_before(share: Share, count: Int) -> Money {
-  if 1 <= count <= share.stakes.size + 1 {
-    share.spent + share.stakes[..count - 1].sum()
-  } else {
-    0
-  }
-}
-
 fn add_firm(edit books: Ledger, share: Share) {
   proved require books.asset_count == share.stakes.size and share.paid_out == 0
   spec before = old books
@@ -251,6 +267,7 @@ fn add_firm(edit books: Ledger, share: Share) {
   claim books.shares.size == before.shares.size and books.asset_count == before.asset_count
   claim books.balance() == before.balance() + share.in_account
   claim every to: Destination { books.total_at(to) == before.total_at(to) + share.at(to) }
+  claim books.shares[firm].paid_out == before.shares[firm].paid_out
   claim books.shares[firm].in_account == before.shares[firm].in_account + share.in_account
   claim every to: Destination {
     books.shares[firm].at(to) == before.shares[firm].at(to) + share.at(to)
@@ -260,7 +277,7 @@ fn add_firm(edit books: Ledger, share: Share) {
 
   books.deposit(firm, share.paid_in)
   for done, destination in books.destinations() {
-    invariant books.balance() == before.balance() + share.paid_in - gone_before(share, done)
+    invariant books.balance() == before.balance() + share.paid_in - share.gone_before(done)
     invariant every to: Destination {
       books.total_at(to) == before.total_at(to) + if position(to) < done { share.at(to) } else { 0 }
     }

@@ -1,11 +1,12 @@
 // The money in the account as a queue, oldest first, and the terms that say it has kept its order.
-import ./ledger { Ledger }
+import ./ledger { Ledger, position }
 import ./money { Amount, Money }
+import ./payouts { is_half_paid }
 import ./pro_rata { is_proportional }
 import ./fund { Fund }
-import ./rules { deposited_last }
-import ./statement { Movement }
-import ./steps { is_step }
+import ./rules { deposited_last, paid_to }
+import ./statement { Destination, Movement }
+import ./steps { is_step, is_withdrawal }
 
 // What's left of one payment into the account.
 pub type Lot = deposit(owner: Size, amount: Amount) | repayment(Fund)
@@ -21,6 +22,10 @@ pub fn Lot.amount(self) -> Amount {
 
 // Takes as much of one owner's money as there is, up to `limit`, and returns what it took.
 fn Lot.take_own(edit self, owner: Size, limit: Amount) -> Amount {
+  claim result == min(limit, (old self).held(owner))
+    and @held(owner) == (old self).held(owner) - result
+  claim @is_same_but_for(old self, owner)
+
   match edit self {
     :deposit(payer, left) => {
       if payer != owner { return 0 }
@@ -35,8 +40,20 @@ fn Lot.take_own(edit self, owner: Size, limit: Amount) -> Amount {
 // Takes an owner's oldest money, and leaves every lot in its place, even one that's emptied. They
 // have nothing ahead of the lot at `from`, and will have nothing ahead of the one that's returned.
 pub fn take_oldest(edit lots: Deque<Lot>, owner: Size, amount: Amount, from: Size) -> Size {
+  proved require from <= lots.size, has_none_before(lots.items(), owner, from)
+  spec before = (old lots).items()
+
+  claim has_lost_oldest(lots.items(), before, owner, amount)
+  claim result <= lots.size and has_none_before(lots.items(), owner, result)
+
   var at = from, unpaid = amount
   while unpaid > 0 {
+    invariant lots.size == before.size and at <= lots.size
+    invariant has_none_before(lots.items(), owner, at)
+    invariant every i, lot in lots.items() { lot.is_same_but_for(before[i], owner) }
+    invariant every i in at + 1..lots.size { lots[i] == before[i] }
+    invariant held(lots.items(), owner) == held(before, owner) - (amount - unpaid)
+
     unpaid -= lots[at].take_own(owner, unpaid)
     if unpaid > 0 { at += 1 }
   }
@@ -87,17 +104,53 @@ pub spec fn held_last(lots: [Lot], owner: Int, amount: Money) -> Money {
   held_last(lots[..lots.size - 1], owner, amount - last.total()) + last.held_last(owner, amount)
 }
 
+// The lot is of the same kind, and has lost only this owner's money, if any.
+pub spec fn Lot.is_same_but_for(self, before: Lot, owner: Int) -> Bool {
+  0 <= before.held(owner) - @held(owner) == before.total() - @total()
+    and (every other: Int { other == owner or @held(other) == before.held(other) })
+    and match (self, before) {
+      (:deposit(payer, _), :deposit(was, _)) => payer == was
+      (:repayment(_), :repayment(_)) => true
+      else => false
+    }
+}
+
+// The owner has no money in the first `count` lots.
+pub spec fn has_none_before(lots: [Lot], owner: Int, count: Int) -> Bool {
+  every i, lot in lots { i >= count or lot.held(owner) == 0 }
+}
+
+// The owner has this much less, and none is left that's older than any they lost. All other money
+// has kept its place.
+pub spec fn has_lost_oldest(lots: [Lot], before: [Lot], owner: Int, amount: Money) -> Bool {
+  lots.size == before.size
+    and held(lots, owner) == held(before, owner) - amount
+    and every i, lot in lots {
+      lot.is_same_but_for(before[i], owner)
+        and (lot.held(owner) == before[i].held(owner) or has_none_before(lots, owner, i))
+    }
+}
+
+// Lots have left only from the front, and nobody has more in any of the rest.
+pub spec fn is_remnant_of(lots: [Lot], before: [Lot]) -> Bool {
+  gone = before.size - lots.size
+  gone >= 0 and every i, lot in lots {
+    every owner: Int { lot.held(owner) <= before[gone + i].held(owner) }
+  }
+}
+
 // The queue has just the money that the books show in the account.
 pub spec fn is_queue_of(lots: [Lot], books: Ledger) -> Bool {
   total(lots) == books.balance()
     and every owner, share in books.shares { share.in_account == held(lots, owner) }
 }
 
-// The queue has the deposits in the order that they came in.
+// The queue has the deposits in the order that they came in, apart from what's been paid out.
 pub spec fn is_in_order(lots: [Lot], movements: [Movement]) -> Bool {
   every owner: Int, amount: Money {
     if amount <= total(lots) {
-      deposited_last(movements, owner, amount) <= held_last(lots, owner, amount)
+      deposited_last(movements, owner, amount)
+        <= held_last(lots, owner, amount) + paid_to(movements, owner)
     }
   }
 }
@@ -107,6 +160,16 @@ pub spec fn is_tail_of(lots: [Lot], before: [Lot]) -> Bool {
   every owner: Int, amount: Money {
     if amount <= total(lots) {
       held_last(lots, owner, amount) == held_last(before, owner, amount)
+    }
+  }
+}
+
+// The same, except that up to `paid` of the client's money may have gone from anywhere.
+pub spec fn is_tail_but_for(lots: [Lot], before: [Lot], client: Int, paid: Money) -> Bool {
+  every owner: Int, amount: Money {
+    if amount <= total(lots) {
+      held_last(before, owner, amount)
+        <= held_last(lots, owner, amount) + if owner == client { paid } else { 0 }
     }
   }
 }
@@ -127,16 +190,56 @@ pub spec fn is_drawn_from(lots: [Lot], before: [Lot]) -> Bool {
     or (gone >= 0 and lots[0].is_left_of(before[gone]) and lots[1..] == before[gone + 1..])
 }
 
-// Each deposit or repayment joins the back of the queue as one lot, and money leaves from the
-// front.
-pub spec fn is_turn(before: [Lot], after: [Lot], movement: Movement) -> Bool {
+// Each loss in turn was charged as a withdrawal is, from the front of the queue.
+pub spec fn is_taken_over_in_turn(
+  books: Ledger,
+  lots: [Lot],
+  start: Ledger,
+  first: [Lot],
+  losses: [Amount],
+) -> Bool {
+  last = losses.last() else return is_queue_of(lots, books) and books == start and lots == first
+  is_queue_of(lots, books) and any before: Ledger, queued: List<Lot>, to: Destination {
+    is_taken_over_in_turn(before, queued, start, first, losses[..losses.size - 1])
+      and position(to) == losses.size - 1
+      and is_withdrawal(before, books, to, last)
+      and is_drawn_from(lots, queued)
+  }
+}
+
+// A payout takes the client's oldest money, and then the losses that they give up are charged.
+pub spec fn is_payout_in_turn(
+  before: Ledger,
+  after: Ledger,
+  queued: [Lot],
+  lots: [Lot],
+  client: Int,
+  amount: Money,
+) -> Bool {
+  opaque
+
+  any paid: Ledger, left: List<Lot>, losses: List<Amount> {
+    is_half_paid(before, paid, client, amount, losses)
+      and has_lost_oldest(left, queued, client, amount - losses.sum())
+      and is_taken_over_in_turn(after, lots, paid, left, losses)
+  }
+}
+
+// Each deposit or repayment joins the back of the queue as one lot, and a withdrawal leaves from
+// the front.
+pub spec fn is_turn(
+  before: Ledger,
+  after: Ledger,
+  queued: [Lot],
+  lots: [Lot],
+  movement: Movement,
+) -> Bool {
   opaque
 
   match movement {
-    :deposit(_, _) | :repayment(_) =>
-      after.size == before.size + 1 and after[..before.size] == before
-    :withdrawal(_, _) => is_drawn_from(after, before)
-    :payout(_, _) => after.size <= before.size
+    :deposit(_, _) | :repayment(_) => lots.size == queued.size + 1 and lots[..queued.size] == queued
+    :withdrawal(_, _) => is_drawn_from(lots, queued)
+    :payout(client, amount) => is_payout_in_turn(before, after, queued, lots, client, amount)
   }
 }
 
@@ -148,7 +251,7 @@ pub spec fn is_reached_in_turn(books: Ledger, lots: [Lot], movements: [Movement]
   is_queue_of(lots, books) and any before: Ledger, queued: List<Lot> {
     is_reached_in_turn(before, queued, movements[..movements.size - 1])
       and is_step(before, books, last, :any_holder)
-      and is_turn(queued, lots, last)
+      and is_turn(before, books, queued, lots, last)
   }
 }
 
@@ -168,8 +271,84 @@ pub proof fn take_turn(
 ) {
   require 0 <= at < movements.size
   require is_reached_in_turn(before, queued, movements[..at]), is_queue_of(lots, after)
-  require is_step(before, after, movements[at], :any_holder), is_turn(queued, lots, movements[at])
+  require is_step(before, after, movements[at], :any_holder),
+    is_turn(before, after, queued, lots, movements[at])
   claim is_reached_in_turn(after, lots, movements[..at + 1])
+
+  spec done = movements[..at + 1]
+  prove done[..done.size - 1] == movements[..at] and done.last() == movements[at]
+}
+
+// Extends a payout by one loss.
+pub proof fn take_over_next_in_turn(
+  start: Ledger,
+  first: [Lot],
+  before: Ledger,
+  after: Ledger,
+  queued: List<Lot>,
+  lots: [Lot],
+  losses: [Amount],
+  to: Destination,
+) {
+  require position(to) < losses.size
+  require is_taken_over_in_turn(before, queued, start, first, losses[..position(to)])
+  require is_withdrawal(before, after, to, losses[position(to)]),
+    is_drawn_from(lots, queued),
+    is_queue_of(lots, after)
+  claim is_taken_over_in_turn(after, lots, start, first, losses[..position(to) + 1])
+
+  spec done = losses[..position(to) + 1]
+  prove done[..done.size - 1] == losses[..position(to)] and done.last() == losses[position(to)]
+}
+
+// Taking one owner's money out of the queue takes nobody else's, and only moves theirs back.
+pub proof fn others_keep_theirs(
+  lots: [Lot],
+  before: [Lot],
+  client: Int,
+  owner: Int,
+  last: Money,
+  more: Money,
+) {
+  require lots.size == before.size, last <= more
+  require every i, lot in lots { lot.is_same_but_for(before[i], client) }
+  claim total(before) - total(lots) == held(before, client) - held(lots, client)
+  claim owner == client or held(lots, owner) == held(before, owner)
+  claim held_last(before, owner, last) - held_last(lots, owner, more)
+    <= held(before, owner) - held(lots, owner)
+
+  if lots.size > 0 {
+    end = lots.size - 1
+    others_keep_theirs(
+      lots[..end],
+      before[..end],
+      client,
+      owner,
+      last - before[end].total(),
+      more - lots[end].total(),
+    )
+  }
+}
+
+pub proof fn losing_oldest(lots: [Lot], before: [Lot], client: Int, amount: Money) {
+  require has_lost_oldest(lots, before, client, amount)
+  claim total(lots) == total(before) - amount by {
+    others_keep_theirs(lots, before, client, client, 0, 0)
+  }
+
+  claim every owner: Int { owner == client or held(lots, owner) == held(before, owner) } by {
+    others_keep_theirs(lots, before, client, owner, 0, 0)
+  }
+
+  claim is_remnant_of(lots, before)
+  claim is_tail_but_for(lots, before, client, amount)
+
+  prove every owner: Int, last: Money {
+    held_last(before, owner, last)
+      <= held_last(lots, owner, last) + if owner == client { amount } else { 0 }
+  } by {
+    others_keep_theirs(lots, before, client, owner, last, last)
+  }
 }
 
 // The oldest lot is reached only after all the others.

@@ -3,6 +3,10 @@
 import ./fund { Fund }
 import ./ledger { Ledger, destination_at }
 import ./money { Amount }
+import ./payouts {
+  halves_make_a_payout, halves_make_a_pro_rata_payout, has_taken_over, is_payout,
+  is_pro_rata_payout, is_taken_over_pro_rata, take_over_next, take_over_next_pro_rata,
+}
 import ./pro_rata { Series }
 import ./rules { accounts_for, keeps_each_ceiling, spares_later_deposits }
 import ./statement { Destination, Movement }
@@ -41,15 +45,36 @@ pub fn follow(movements: [Movement], owner_count: Size, asset_count: Size) -> Le
 }
 
 fn pay_out(edit books: Ledger, edit series: Series, client: Size, amount: Amount) {
+  spec before = old books
+
+  claim is_payout(before, books, client, amount)
+  claim is_pro_rata_payout(before, books, client, amount)
+
   losses = books.pay_out(client, amount)
-  if losses.is_empty() { return }
+  spec paid = books
+  if not losses.is_empty() { take_over(edit books, edit series, losses) }
+  proof halves_make_a_payout(before, paid, books, client, amount, losses)
+  proof halves_make_a_pro_rata_payout(before, paid, books, client, amount, losses)
+}
+
+fn take_over(edit books: Ledger, edit series: Series, losses: [Amount]) {
+  spec start = old books
+
+  claim has_taken_over(books, start, losses) and is_taken_over_pro_rata(books, start, losses)
 
   // There can be a loss for every asset, so those who have nothing to be charged are left out once.
   var present = Fund.new(books.holdings())
   for at, loss in losses {
-    if loss > 0 {
-      present.withdraw(edit books, edit series, destination_at(at), loss)
-    }
+    invariant has_taken_over(books, start, losses[..at])
+    invariant is_taken_over_pro_rata(books, start, losses[..at])
+    invariant present.total() == books.balance()
+    invariant every owner, share in books.shares { share.in_account == present.held(owner) }
+
+    spec before = books
+    to = destination_at(at)
+    if loss > 0 { present.withdraw(edit books, edit series, to, loss) }
+    proof take_over_next(start, before, books, losses, to)
+    proof take_over_next_pro_rata(start, before, books, losses, to)
   }
 }
 

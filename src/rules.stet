@@ -44,9 +44,9 @@ pub spec fn accounts_for(books: Ledger, movements: [Movement]) -> Bool {
     and books.balance() - books.shares[firm].in_account <= client_ceiling(movements)
     and (every to: Destination { books.total_at(to) == withdrawn(movements, to) })
     and books.shares[firm].paid_out == 0
+    and (every owner, share in books.shares { share.paid_out == paid_to(movements, owner) })
     and every client in 1..books.shares.size {
       books.shares[client].paid_in == deposited(movements, client)
-        and books.shares[client].paid_out == paid_to(movements, client)
     }
 }
 

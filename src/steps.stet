@@ -1,7 +1,8 @@
 // What one entry may do to the ledger, and what it means to get through a statement by such steps.
 // Only claims use this module.
 import ./ledger { Ledger, position }
-import ./money { Money }
+import ./money { Amount, Money }
+import ./payouts { is_payout, is_pro_rata_payout }
 import ./pro_rata { is_proportional }
 import ./statement { Destination, Movement, firm }
 
@@ -11,7 +12,8 @@ pub type Charging = any_holder | pro_rata
 // The books started empty, and each movement in turn changed them only as it may. So a rule about
 // one step holds partway through a statement, and not just at its end.
 pub spec fn is_reached(books: Ledger, movements: [Movement], charging: Charging) -> Bool {
-  last = movements.last() else return every share in books.shares { share.paid_in == 0 }
+  last = movements.last()
+    else return every share in books.shares { share.paid_in == 0 and share.paid_by_others == 0 }
   any before: Ledger {
     is_reached(before, movements[..movements.size - 1], charging)
       and is_step(before, books, last, charging)
@@ -29,6 +31,7 @@ pub spec fn is_step(before: Ledger, after: Ledger, movement: Movement, charging:
       :withdrawal(to, amount) => is_withdrawal(before, after, to, amount)
         and (charging is :any_holder or is_pro_rata(before, after, amount))
       :payout(client, amount) => is_payout(before, after, client, amount)
+        and (charging is :any_holder or is_pro_rata_payout(before, after, client, amount))
     }
 }
 
@@ -40,6 +43,7 @@ pub spec fn is_deposit(before: Ledger, after: Ledger, payer: Int, amount: Money)
       was = before.shares[owner]
       if owner == payer {
         share.in_account == was.in_account + amount
+          and share.has_same_payouts(was)
           and share.spent == was.spent
           and share.stakes == was.stakes
       } else {
@@ -54,13 +58,6 @@ pub spec fn is_withdrawal(before: Ledger, after: Ledger, to: Destination, amount
     was = before.shares[owner]
     share.has_moved(was, to, was.in_account - share.in_account)
   }
-}
-
-// The amount leaves the account for the client, and as much as before is spent and in each asset.
-pub spec fn is_payout(before: Ledger, after: Ledger, client: Int, amount: Money) -> Bool {
-  after.has_taken_in(before, -amount)
-    and firm < client < after.shares.size
-    and after.shares[client].paid_out == before.shares[client].paid_out + amount
 }
 
 // Each owner is charged in proportion to what they held just before, to within a penny.
@@ -95,6 +92,7 @@ pub spec fn is_repayment(before: Ledger, after: Ledger, amount: Money) -> Bool {
   needed = min(amount, owed_before(before, before.asset_count + 1))
   after.has_favored_clients(before)
     and after.shares[firm].paid_in == before.shares[firm].paid_in + amount
+    and after.shares[firm].has_same_payouts(before.shares[firm])
     and after.shares[firm].in_account == before.shares[firm].in_account + amount - needed
     and every to: Destination {
       restored = restored_to(before, to, amount)
@@ -104,8 +102,8 @@ pub spec fn is_repayment(before: Ledger, after: Ledger, amount: Money) -> Bool {
 }
 
 // Whatever else is true of a step, no client gets back any spent money or stake unless it's a
-// repayment, or has more in the account unless they paid it in. The firm's own deposit doesn't
-// touch them.
+// repayment or their own payout, or has more in the account unless they paid it in or it's a
+// repayment. The firm's own deposit doesn't touch them.
 pub proof fn only_repayments_restore(
   before: Ledger,
   after: Ledger,
@@ -118,7 +116,8 @@ pub proof fn only_repayments_restore(
   spec was = before.shares[client]
   spec share = after.shares[client]
 
-  claim if movement is not :repayment(_) {
+  claim if movement is not :repayment(_)
+      and not (movement is :payout(payee, _) and payee == client) {
     every to: Destination { share.at(to) >= was.at(to) }
   }
 
@@ -127,6 +126,22 @@ pub proof fn only_repayments_restore(
   }
 
   claim if movement is :deposit(payer, _) and payer != client { share == was }
+}
+
+// A payout that the client's own money covers takes nothing from anyone else.
+pub proof fn covered_payout_harms_nobody(
+  before: Ledger,
+  after: Ledger,
+  client: Size,
+  amount: Amount,
+  charging: Charging,
+  other: Int,
+) {
+  require is_step(before, after, :payout(client, amount), charging)
+  require client < before.shares.size, amount <= before.shares[client].in_account
+  require 0 <= other < after.shares.size, other != client
+  claim after.shares[other].in_account == before.shares[other].in_account
+  claim every to: Destination { after.shares[other].at(to) == before.shares[other].at(to) }
 }
 
 // Extends a run by one movement.

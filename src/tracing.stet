@@ -6,7 +6,7 @@ import ./proportional
 import ./queue { is_charged_in_turn }
 import ./rolling
 import ./rules {
-  client_ceiling, deposited, keeps_each_ceiling, keeps_newest_deposits, loses_by_deposits,
+  client_ceiling, deposited, keeps_each_ceiling, keeps_newest_deposits, loses_by_deposits, paid_to,
   shares_by_deposits, spares_later_deposits, withdrawn,
 }
 import ./statement { Statement, firm }
@@ -42,12 +42,31 @@ pub fn follow(history: Statement, method: Method) -> Tracing {
   // Each client's share accounts for all that they paid in.
   claim result.clients.size == history.clients().size
   claim every at, share in result.clients { share.paid_in == deposited(history.movements, at + 1) }
+  claim every at, share in result.clients { share.paid_out == paid_to(history.movements, at + 1) }
+  claim result.firm.paid_out == 0
+
+  // With no withdrawal or purchase, every client recovers just what they're owed.
+  claim if history.movements.all(movement => movement is not :withdrawal(_, _)) {
+    every at, share in result.clients {
+      share.recovery() == deposited(history.movements, at + 1) - paid_to(history.movements, at + 1)
+    }
+  }
+
+  claim match result.paid_by_others {
+    some(parts) =>
+      method is not :proportional and parts == result.clients.map(share => share.paid_by_others)
+    none => method is :proportional
+  }
 
   // The stakes in each asset add up to its cost.
   claim every asset in 0..history.assets().size {
     result.clients.sum(share => share.at(:asset(asset))) + result.firm.at(:asset(asset))
       == withdrawn(history.movements, :asset(asset))
   }
+
+  // The owners' spent money adds up to the withdrawals, which a payout doesn't add to.
+  claim result.clients.sum(share => share.spent) + result.firm.spent
+    == withdrawn(history.movements, :spent)
 
   // The firm's own deposits never lift the clients above the account's lowest balance.
   claim clients_hold <= client_ceiling(history.movements)
@@ -77,6 +96,11 @@ pub fn follow(history: Statement, method: Method) -> Tracing {
     :rolling => rolling.follow(history.movements, owner_count, asset_count)
   }
 
+  prove if history.movements.all(movement => movement is not :withdrawal(_, _)) {
+    books.total_at(:spent) == 0
+  }
+
+  prove every share in books.shares { share.spent <= books.total_at(:spent) }
   clients = books.shares[1..]
   paid_by_others: List<Amount>? = if method is :proportional {
     none
