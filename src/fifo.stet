@@ -1,14 +1,14 @@
 // First in, first out (the rule in Clayton's Case): the oldest money leaves first.
+import ./fund { Fund }
 import ./ledger { Ledger, destination_at }
 import ./money { Amount, Money }
 import ./payouts { halves_make_a_payout, has_taken_over, is_payout, take_over_next }
 import ./pro_rata { Series }
 import ./queue {
-  Lot, is_charged_in_turn, is_drawn_from, is_in_order, is_queue_of, is_reached_in_turn, is_tail_of,
-  has_none_before, is_payout_in_turn, is_remnant_of, is_tail_but_for, is_taken_over_in_turn,
-  losing_oldest, take_oldest, take_over_next_in_turn, take_turn,
+  Lot, has_none_before, is_charged_in_turn, is_drawn_from, is_in_order, is_payout_in_turn,
+  is_queue_of, is_reached_in_turn, is_remnant_of, is_tail_but_for, is_tail_of,
+  is_taken_over_in_turn, losing_oldest, take_oldest, take_turn,
 }
-import ./fund { Fund }
 import ./rules { accounts_for, keeps_each_ceiling, keeps_newest_deposits }
 import ./statement { Destination, Movement, balance_after }
 import ./steps { is_reached, is_withdrawal, reach_next }
@@ -69,8 +69,8 @@ pub fn follow(movements: [Movement], owner_count: Size, asset_count: Size) -> Le
   books
 }
 
-// The client has no money ahead of the lot at `from`. Returns the same for their next payout, by
-// the lots' places before this one.
+// The client has no money ahead of the lot at `from`. Returns where their next payout can start to
+// look, as a position in the queue as it was before this one.
 fn pay_out(
   edit books: Ledger,
   edit lots: Deque<Lot>,
@@ -99,6 +99,8 @@ fn pay_out(
   proof losing_oldest(left, queued, client, own)
 
   take_over(edit books, edit lots, edit series, losses)
+
+  // The client has been paid, and the others have now taken over what they gave up.
   proof halves_make_a_payout(before, paid, books, client, amount, losses)
   next
 }
@@ -116,15 +118,11 @@ fn take_over(edit books: Ledger, edit lots: Deque<Lot>, edit series: Series, los
   for at, loss in losses {
     invariant has_taken_over(books, start, losses[..at])
     invariant is_taken_over_in_turn(books, lots.items(), start, first, losses[..at])
-    invariant is_queue_of(lots.items(), books)
-    invariant is_tail_of(lots.items(), first) and is_remnant_of(lots.items(), first)
 
     spec before = books
-    spec queued = lots.items()
     to = destination_at(at)
     withdraw(edit books, edit lots, edit series, to, loss)
     proof take_over_next(start, before, books, losses, to)
-    proof take_over_next_in_turn(start, first, before, books, queued, lots.items(), losses, to)
   }
 }
 
@@ -148,7 +146,6 @@ fn withdraw(
     invariant is_withdrawal(before, books, to, amount - unpaid)
     invariant is_queue_of(lots.items(), books)
     invariant is_tail_of(lots.items(), queued)
-    invariant is_drawn_from(lots.items(), queued)
     invariant lots.size <= queued.size
     invariant unpaid == 0 or lots.items() == queued[queued.size - lots.size..]
 

@@ -221,7 +221,6 @@ pub fn Ledger.pay_out(edit self, client: Size, amount: Amount) -> List<Amount> {
   by_others: Amount = max(amount - @shares[client].in_account, 0)
   var losses = List<Amount>(), uncovered = by_others
   while uncovered > 0 {
-    invariant @shares.size == before.shares.size and @asset_count == before.asset_count
     invariant losses.size <= @asset_count + 1
     invariant uncovered == by_others - losses.sum()
     invariant uncovered == max(by_others - was.gone_before(losses.size), 0)

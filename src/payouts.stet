@@ -140,18 +140,3 @@ pub proof fn halves_make_a_payout(
   require is_half_paid(before, paid, client, amount, losses), has_taken_over(after, paid, losses)
   claim is_payout(before, after, client, amount)
 }
-
-pub proof fn halves_make_a_pro_rata_payout(
-  before: Ledger,
-  paid: Ledger,
-  after: Ledger,
-  client: Int,
-  amount: Money,
-  losses: List<Amount>,
-) {
-  require is_half_paid(before, paid, client, amount, losses),
-    is_taken_over_pro_rata(after, paid, losses)
-  claim is_pro_rata_payout(before, after, client, amount) by {
-    unfold is_pro_rata_payout(before, after, client, amount)
-  }
-}

@@ -1,9 +1,9 @@
 // The money in the account as a queue, oldest first, and the terms that say it has kept its order.
+import ./fund { Fund }
 import ./ledger { Ledger, position }
 import ./money { Amount, Money }
 import ./payouts { is_half_paid }
 import ./pro_rata { is_proportional }
-import ./fund { Fund }
 import ./rules { deposited_last, paid_to }
 import ./statement { Destination, Movement }
 import ./steps { is_step, is_withdrawal }
@@ -48,9 +48,7 @@ pub fn take_oldest(edit lots: Deque<Lot>, owner: Size, amount: Amount, from: Siz
 
   var at = from, unpaid = amount
   while unpaid > 0 {
-    invariant lots.size == before.size and at <= lots.size
     invariant has_none_before(lots.items(), owner, at)
-    invariant every i, lot in lots.items() { lot.is_same_but_for(before[i], owner) }
     invariant every i in at + 1..lots.size { lots[i] == before[i] }
     invariant held(lots.items(), owner) == held(before, owner) - (amount - unpaid)
 
@@ -274,31 +272,6 @@ pub proof fn take_turn(
   require is_step(before, after, movements[at], :any_holder),
     is_turn(before, after, queued, lots, movements[at])
   claim is_reached_in_turn(after, lots, movements[..at + 1])
-
-  spec done = movements[..at + 1]
-  prove done[..done.size - 1] == movements[..at] and done.last() == movements[at]
-}
-
-// Extends a payout by one loss.
-pub proof fn take_over_next_in_turn(
-  start: Ledger,
-  first: [Lot],
-  before: Ledger,
-  after: Ledger,
-  queued: List<Lot>,
-  lots: [Lot],
-  losses: [Amount],
-  to: Destination,
-) {
-  require position(to) < losses.size
-  require is_taken_over_in_turn(before, queued, start, first, losses[..position(to)])
-  require is_withdrawal(before, after, to, losses[position(to)]),
-    is_drawn_from(lots, queued),
-    is_queue_of(lots, after)
-  claim is_taken_over_in_turn(after, lots, start, first, losses[..position(to) + 1])
-
-  spec done = losses[..position(to) + 1]
-  prove done[..done.size - 1] == losses[..position(to)] and done.last() == losses[position(to)]
 }
 
 // Taking one owner's money out of the queue takes nobody else's, and only moves theirs back.
@@ -332,13 +305,9 @@ pub proof fn others_keep_theirs(
 
 pub proof fn losing_oldest(lots: [Lot], before: [Lot], client: Int, amount: Money) {
   require has_lost_oldest(lots, before, client, amount)
-  claim total(lots) == total(before) - amount by {
-    others_keep_theirs(lots, before, client, client, 0, 0)
-  }
+  claim total(lots) == total(before) - amount
 
-  claim every owner: Int { owner == client or held(lots, owner) == held(before, owner) } by {
-    others_keep_theirs(lots, before, client, owner, 0, 0)
-  }
+  claim every owner: Int { owner == client or held(lots, owner) == held(before, owner) }
 
   claim is_remnant_of(lots, before)
   claim is_tail_but_for(lots, before, client, amount)

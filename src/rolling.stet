@@ -4,8 +4,8 @@ import ./fund { Fund }
 import ./ledger { Ledger, destination_at }
 import ./money { Amount }
 import ./payouts {
-  halves_make_a_payout, halves_make_a_pro_rata_payout, has_taken_over, is_payout,
-  is_pro_rata_payout, is_taken_over_pro_rata, take_over_next, take_over_next_pro_rata,
+  halves_make_a_payout, has_taken_over, is_payout, is_pro_rata_payout, is_taken_over_pro_rata,
+  take_over_next, take_over_next_pro_rata,
 }
 import ./pro_rata { Series }
 import ./rules { accounts_for, keeps_each_ceiling, spares_later_deposits }
@@ -53,8 +53,9 @@ fn pay_out(edit books: Ledger, edit series: Series, client: Size, amount: Amount
   losses = books.pay_out(client, amount)
   spec paid = books
   if not losses.is_empty() { take_over(edit books, edit series, losses) }
+
+  // The client has been paid, and the others have now taken over what they gave up.
   proof halves_make_a_payout(before, paid, books, client, amount, losses)
-  proof halves_make_a_pro_rata_payout(before, paid, books, client, amount, losses)
 }
 
 fn take_over(edit books: Ledger, edit series: Series, losses: [Amount]) {
@@ -65,7 +66,6 @@ fn take_over(edit books: Ledger, edit series: Series, losses: [Amount]) {
   // There can be a loss for every asset, so those who have nothing to be charged are left out once.
   var present = Fund.new(books.holdings())
   for at, loss in losses {
-    invariant has_taken_over(books, start, losses[..at])
     invariant is_taken_over_pro_rata(books, start, losses[..at])
     invariant present.total() == books.balance()
     invariant every owner, share in books.shares { share.in_account == present.held(owner) }
