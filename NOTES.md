@@ -2,7 +2,12 @@
 
 ## Open questions for the owner
 
-None.
+1. **May a payout's losses be rounded more loosely, for speed?** Each loss that's taken over is
+   rounded as a withdrawal of its own, so under the rolling method one payout can be a split among
+   all the present owners for every asset. 100,000 entries for 2,000 clients take seconds, unless
+   there are dozens of assets and hundreds of clients hold money throughout. With 50 assets, 1,000
+   such clients and every payout in full, they take a minute or so. Rounding the stakes only at the
+   end could be much quicker, but would move odd pennies.
 
 ## Rules that must always hold
 
@@ -44,7 +49,10 @@ None.
 - For the rest of a payout, the other owners take over that much of the client's losses: spent money
   first, then stakes, oldest asset first. The client keeps any other stakes.
 - Each loss that's taken over is charged in turn, as a withdrawal or a purchase of that asset would
-  be at the time of the payout. It's rounded in the same run as those.
+  be at the time of the payout. It's rounded in the same run as those. The record of odd pennies
+  changes only for the owners who have money to be charged.
+- The library says how much of a client's payouts was other owners' money only for first in, first
+  out and rolling. The proportional method doesn't tell the clients' money apart until the end.
 - The report shows payouts only if the statement has one. Clients paid in full are still listed.
 - A repayment names nobody, and goes to all the clients who are short.
 - A repayment makes good the clients' spent money first, in proportion to what each has lost. Then
@@ -73,6 +81,7 @@ None.
   in quotes with its invisible characters spelled out, as in `"To\u{ad}tal"`. So is one that starts
   with a quote. Letters of different alphabets that look alike aren't noticed.
 - Dates can't go backward, and entries of the same day count in the order that they're listed.
+- A payout with no name is refused as naming nobody who has deposited.
 - A name on a firm deposit, a repayment or a withdrawal is refused, since it wouldn't be followed.
 - An amount has at most two decimal places, and may have commas between its thousands. All the
   deposits together can't exceed 92,233,720,368,547,758.07.

@@ -5,7 +5,8 @@ command `trace-money`, work out whose money remains and where the rest went, by 
 
 - **First in, first out:** the oldest money leaves first. A repayment is all of one age, so its
   owners bear each withdrawal from it in proportion.
-- **Proportional:** the clients share what's left, and the assets, by what each paid in.
+- **Proportional:** the clients share what's left, and the assets, by what each is owed, which
+  is their deposits less their payouts.
 - **Rolling:** every withdrawal reduces all the present owners by what each then holds.
 
 [NOTES.md](NOTES.md) has the rules that apply where the spec is silent. Read them before you rely on
@@ -46,6 +47,12 @@ that lacks a good date or kind, and the report then leaves it out with no warnin
 | `repayment` | | The firm pays in to make good what clients have lost. |
 | `withdrawal` | | Money is spent. |
 | `purchase` | the asset | A withdrawal pays for an asset, or for part of one. |
+| `payout` | the client | Money is paid to a client, or on their instructions. |
+
+A payout can't be more than the client is owed. It comes first from their own money in the account.
+Other owners' money has paid any rest, so those owners take over that much of the client's losses.
+If a statement has a payout, the report gains a column "Paid out", and a table of how much of each
+client's payouts was made with other owners' money. A recovery doesn't include payouts.
 
 The command exits with 1 for a bad statement, 2 for a bad argument or a file that it can't read, and
 3 if it can't write the report. Its time grows with clients times withdrawals and repayments: 1,000
@@ -53,31 +60,39 @@ clients and 50,000 entries take about a second, and 10,000 clients and 300,000 e
 minute. The report and its memory grow with clients times assets: 5,000 clients and 2,000 assets
 make 110 MB of report, and need 730 MB.
 
+A payout that the client's own money doesn't cover counts as a withdrawal for each asset that it
+reaches, and one for spent money. With 2,000 clients, 100,000 entries and payouts as common as
+deposits, five assets take 2 to 8 seconds. Fifty take from 7 seconds, if few clients hold money at
+once, to about a minute, if half of them do and every payout is in full.
+
 ## The library
 
 In your own project, run `stet add THIS_FOLDER scope/trace_money`, with a scope of your choice, and
 write `import scope/trace_money`. [trace_money.stet](trace_money.stet) lists what it offers.
 
 Add each `Entry` to a `Statement`, or read one with `parse_csv`. Then `follow(history, method)`
-returns a `Share` for each client and one for the firm, with `paid_in`, `in_account`, `spent`,
-`stakes` and `recovery()`. [examples/library.stet](examples/library.stet) is a whole program that
-does this.
+returns a `Share` for each client and one for the firm, with `paid_in`, `paid_out`, `owed()`,
+`in_account`, `spent`, `stakes` and `recovery()`. Beside the shares, `paid_by_others` has how much
+of each client's payouts was other owners' money, or none under the proportional method.
+[examples/library.stet](examples/library.stet) is a whole program that uses the library.
 
 ## What's proved, and what's only tested
 
 These are proved for every statement that the library traces:
 
 - An entry's money goes to the one client or asset whose name it matches, and a new name is added
-  without disturbing the others. An entry is refused only for the reasons in `Refusal`.
+  without disturbing the others. An entry is refused only for the reasons in `Refusal`. A payout
+  is always refused if it names no client, overdraws, or is more than the client is owed.
 - Under every method, the owners' shares of the account add up exactly to its balance.
-- Each client's deposits are exactly their money in the account, in assets and spent, none of which
-  is negative. So nobody recovers more than they paid in.
-- The stakes in an asset add up exactly to what it cost.
+- Each client's deposits are exactly their payouts and their money in the account, in assets and
+  spent, none of which is negative. So nobody recovers more than they're owed.
+- The stakes in an asset add up exactly to what it cost, and the spent money to the withdrawals.
+- With no withdrawal or purchase, every client recovers exactly what they're owed.
 - The firm's unmarked deposits never lift the clients' total in the account above its lowest balance
   plus their deposits and the firm's repayments since then. Except under the proportional method,
   that holds of each client too.
 - First in, first out and rolling reach their results one entry at a time, by only these steps
-  (src/steps.stet):
+  (src/steps.stet and src/payouts.stet):
   - A deposit adds to its payer's money in the account and changes nothing else. So wherever the
     firm's unmarked deposit comes, it leaves every client's account, stakes and spent money alone.
   - A repayment makes good spent money first and then each asset, oldest first, as far as it goes.
@@ -85,28 +100,36 @@ These are proved for every statement that the library traces:
     What's left is the firm's.
   - A withdrawal moves owners' money from the account to where it went, and gives nobody anything
     back.
+  - A payout takes the client's own money in the account, then their spent money, and then their
+    stakes, oldest asset first. The others bear just the part that the client's own money doesn't
+    cover, which is what `paid_by_others` adds up. So a payout that it covers takes nothing from
+    anyone else. Each loss is charged in turn, by the method's rule for a withdrawal, below.
 - First in, first out leaves the last money to have come in. Whoever deposited any part of that
-  still has it, which settles every share of the account unless part of it came from a repayment.
+  still has it, less at most their payouts. That settles every share of the account, unless there
+  were payouts or part of it came from a repayment.
 - First in, first out keeps each deposit and each repayment as one lot in a queue (src/queue.stet).
   A withdrawal or a purchase uses up the oldest lots. What it takes from the next is charged to that
   lot's owners by what each still has in it, to within a penny, whichever of them deposited first.
+  A payout takes the client's oldest money, and leaves all other money in its place.
 - Rolling charges each owner in proportion to what they held just before the withdrawal, to within a
   penny. So it never charges a client for one made before their deposit, even if they had deposited
   and lost money earlier.
 - The proportional method takes rolling's steps with the clients as one body. The firm ends with
   what that leaves it, and the clients share the rest. They divide their part of the account by
-  their deposits, to within a penny, and their spent money to within two. So each client's recovery
-  is within two pennies of their proportion.
+  what they're owed, to within a penny, and their spent money to within two. So each client's
+  recovery is within two pennies of their proportion.
 
 These are only tested, by worked examples and against plain models on generated statements:
 
 - How the proportional method divides each asset among the clients, and that the firm's unmarked
   deposit changes no single client's share under it.
 - Who gets an odd penny.
-- That rounding doesn't build up over a long run of withdrawals that go to spent money and a few
-  assets. Those tests hold each figure within two pennies of its exact value under the rolling
-  method, and four under the proportional. First in, first out is tested to match rolling while the
-  account holds just one repayment. The next section says where rounding can build up.
+- Which reason a refused entry is given, and the sum in its message.
+- That rounding doesn't build up over a long run of payouts, and of withdrawals that go to spent
+  money and a few assets. Those tests hold each figure within two pennies of its exact value under
+  the rolling method, and four under the proportional. First in, first out is tested to match
+  rolling while the account holds just one repayment. The next section says where rounding can build
+  up.
 
 Of reading the CSV, it's proved that a row with a cell that isn't blank adds an entry or is refused,
 and that a column is found only if just one heading names it. The rest is only tested, including how
@@ -123,9 +146,9 @@ Three ways are known:
 - A repayment is rounded by itself. If Ann has lost 600.00 and Bo 400.00, a hundred repayments of
   0.01 all go to Ann, except under the proportional method. With 200 clients and 120 repayments of
   10,000.00, the worst figure was out by 0.53.
-- A withdrawal that empties the account, or nearly, has to take whatever rounding left there. If
-  that happens again and again, for different assets in turn, an owner can end with too much of one
-  and too little of another.
+- A withdrawal or a payout that empties the account, or nearly, has to take whatever rounding left
+  there. If that happens again and again, for different assets in turn, an owner can end with too
+  much of one and too little of another.
 - If the same amounts repeat and keep buying new assets, rounding in those can shift the spent
   money, and so a recovery, even in a full account. Charging each withdrawal to within a penny
   leaves no room to correct it. In one test it reaches 0.32 after 5,000 entries.
