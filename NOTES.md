@@ -2,18 +2,19 @@
 
 ## Open questions for the owner
 
-1. **May a payout's losses be rounded more loosely, for speed?** Each loss that's taken over is
-   rounded as a withdrawal of its own, so under the rolling method one payout can be a split among
-   all the present owners for every asset. 100,000 entries for 2,000 clients take seconds, unless
-   there are dozens of assets and hundreds of clients hold money throughout. With 50 assets, 1,000
-   such clients and every payout in full, they take a minute or so. Rounding the stakes only at the
-   end could be much quicker, but would move odd pennies.
+1. **Who gets a gain that would take a client above what they're owed?** Say that Ann's 100.00
+   bought shares that are now worth 150.00. Counting her part in place of her stake would have her
+   recover 150.00, but by rule 2 nobody recovers more than they're owed, and the ticket on worth
+   doesn't lift that rule. So her part is shown as 150.00, and her recovery stops at 100.00. The
+   other 50.00 is in nobody's recovery. It could instead be hers, go to the clients who are still
+   short, or go to the firm.
 
 ## Rules that must always hold
 
 1. Under every method, the shares add up exactly to what remains in the account.
 2. Every penny that a client paid in has been paid out to them, or is in the account, in an asset or
-   spent. So nobody recovers more than they're owed, or less than nothing.
+   spent. Nobody recovers more than they're owed, or less than nothing, whatever the assets are
+   worth.
 3. The stakes in an asset add up exactly to what it cost.
 4. The rolling method never charges a client for a withdrawal made before their deposit. A loss
    that they take over is charged for the payout, at the time of the payout.
@@ -31,6 +32,9 @@
     from anyone else.
 12. If a statement has no withdrawal or purchase, every client recovers exactly what they're owed,
     under every method.
+13. Without `--worth`, the report counts assets at cost, and shows nothing of their worth.
+14. The owners' parts of an asset add up exactly to its worth.
+15. Giving an asset's cost as its worth changes no recovery.
 
 ## Other rules
 
@@ -38,8 +42,20 @@
 - Under the proportional method, each withdrawal is divided between the firm and the clients as one
   body, by what each then holds. A payout comes from the body's money, and any rest from the firm's.
   The clients share what their body ends with, by what each is finally owed.
-- There are no sales of assets or present values. Every withdrawal is spent or buys an asset, which
-  counts at its cost. A statement that overdraws is refused.
+- There are no sales of assets. Every withdrawal is spent or buys an asset. A statement that
+  overdraws is refused.
+- An asset is worth its cost, unless it's given a worth, which may be 0 or more than the cost.
+  Tracing is always at cost, so a worth changes no stake, repayment or payout.
+- An asset's worth is divided among its owners, including the firm, by their final stakes. The odd
+  pennies go to the largest remainders. A tie goes to the firm, and then to the client who first
+  deposited.
+- A client's parts count toward their recovery in place of their stakes, up to what they're owed. So
+  a gain on one asset can make up for their spent money, or for a loss on another.
+- In `--worth NAME=AMOUNT`, the name is all that comes before the last `=`. A value is refused if
+  it's malformed or negative, or its asset is never bought or is given again, even at the same
+  worth. A malformed value is reported before the statement is read.
+- With `--worth`, the report has the new heading and columns even if every worth is the cost. An
+  owner with a stake is listed even if their part is 0.00.
 - A client is owed their deposits less their payouts so far. A repayment doesn't change that.
 - A payout is refused if it names nobody who has yet deposited, exceeds what the client is owed, or
   overdraws the account. The message is for the first of those that applies, so it gives the sum
@@ -50,7 +66,8 @@
   first, then stakes, oldest asset first. The client keeps any other stakes.
 - Each loss that's taken over is charged in turn, as a withdrawal or a purchase of that asset would
   be at the time of the payout. It's rounded in the same run as those. The record of odd pennies
-  changes only for the owners who have money to be charged.
+  changes only for the owners who have money to be charged. The owner has settled that this rounding
+  stands, and that the times in README.md are acceptable.
 - The library says how much of a client's payouts was other owners' money only for first in, first
   out and rolling. The proportional method doesn't tell the clients' money apart until the end.
 - The report shows payouts only if the statement has one. Clients paid in full are still listed.
