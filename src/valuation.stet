@@ -1,6 +1,8 @@
 // Counts the assets at what they're now worth. Tracing is always at cost, and this comes after it.
-import ./money { Amount }
-import ./statement { Statement }
+import ./ledger { Share }
+import ./money { Amount, Money }
+import ./statement { Statement, firm }
+import ./tracing { Tracing }
 
 // What the asset of this name is now worth.
 pub data Worth { asset: Text, amount: Amount }
@@ -32,4 +34,39 @@ pub fn Valuation.of(history: Statement, given: [Worth]) -> Valuation fails BadWo
   }
 
   Valuation { worths }
+}
+
+// Each owner's part of one asset's worth. `clients` is in the order of the statement's `clients()`.
+pub data Parts { clients: List<Amount>, firm: Amount }
+
+// One method's results with the assets at their worth. `assets` is in the order of the statement's
+// `assets()`, and `recoveries` is in the order of its `clients()`.
+pub data Valued { assets: List<Parts>, recoveries: List<Amount> }
+
+// `traced` has to come from the same statement as the valuation.
+pub fn Valuation.apply(self, traced: Tracing) -> Valued {
+  require traced.firm.stakes.size == @worths.size
+
+  assets = List.filled_by(@worths.size, asset => divide(@worths[asset], traced, asset))
+  recoveries = List.filled_by(traced.clients.size, at => recovery(traced.clients[at], assets, at))
+  Valued { assets, recoveries }
+}
+
+fn divide(given: Amount?, traced: Tracing, asset: Size) -> Parts {
+  // The firm comes first, since a tie for an odd penny goes to the earlier owner.
+  var stakes: List<Amount> = [traced.firm.stakes[asset]]
+  for share in traced.clients { stakes.push(share.stakes[asset]) }
+
+  worth = given else stakes.sum()
+  parts =
+    worth.split_by_weights(stakes.map(stake => stake.units)) else panic("an asset cost something")
+  Parts { clients: parts[1..].map(part => part), firm: parts[firm] }
+}
+
+// An asset can be worth more than it cost, but nobody recovers more than they're owed.
+fn recovery(share: Share, assets: [Parts], client: Size) -> Amount {
+  // Worths aren't limited by the deposits, so together they may not fit in an amount.
+  var pennies = i128(share.in_account.units)
+  for parts in assets { pennies += parts.clients[client].units }
+  Money.units(Int(min(pennies, share.owed().units)))
 }
