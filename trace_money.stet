@@ -1,5 +1,6 @@
 // The library: works out whose money remains in a mixed client account, and where the rest went.
 // Build a `Statement` or read one with `parse_csv`, and then `follow` it by each `Method`.
+// To count the assets at their worth, make a `Valuation` and apply it to each result.
 
 pub module
 
@@ -8,6 +9,7 @@ import ./src/money
 import ./src/statement
 import ./src/statement_csv
 import ./src/tracing
+import ./src/valuation
 
 pub type Money = money.Money
 pub type Amount = money.Amount
@@ -25,6 +27,13 @@ pub type Problem = statement_csv.Problem
 pub type Method = tracing.Method
 pub type Tracing = tracing.Tracing
 pub type Share = ledger.Share
+
+pub type Worth = valuation.Worth
+pub type BadWorth = valuation.BadWorth
+pub type WorthProblem = valuation.WorthProblem
+pub type Valuation = valuation.Valuation
+pub type Valued = valuation.Valued
+pub type Parts = valuation.Parts
 
 // Reads a statement from CSV with the columns date, kind, amount and name.
 pub fn parse_csv(text: Str) -> Statement fails BadLine { statement_csv.parse(text) }

@@ -13,3 +13,4 @@ sed 's|^import ../trace_money|import acme/trace_money|' "$library/examples/libra
   > src/main.stet
 stet run src/main.stet > printed
 grep -qx 'Rolling: Ann has 20.00, and 60.00 of the yacht' printed
+grep -qx "  That's now worth 45.00, so Ann recovers 65.00" printed
