@@ -6,6 +6,7 @@ import ./ledger { Share }
 import ./money { Money }
 import ./statement { Kind, Statement }
 import ./tracing { Method }
+import ./valuation { Worth }
 
 // Owner 0 is the firm. The places are the account, what's spent, and three assets.
 pub const owner_count = 5
@@ -81,6 +82,18 @@ pub fn history_of(steps: [Step]) -> Statement {
   var history = Statement.new()
   for step in steps { history.add(entry(step.kind(), Money.units(step.pennies))) }
   history
+}
+
+// Gives a worth to some of the assets, the newest first.
+pub fn some_worths(history: Statement, pennies: [u16?]) -> List<Worth> {
+  var given = List<Worth>()
+  for asset, name in reverse history.assets() {
+    if pennies[asset] is some(worth) {
+      given.push(Worth { asset: name, amount: Money.units(worth) })
+    }
+  }
+
+  given
 }
 
 // Returns the pennies that each owner has in each place. It finds them by name, as a user would.

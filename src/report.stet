@@ -3,22 +3,26 @@ import unicode { Align }
 import ./labels
 import ./ledger { Share }
 import ./money { Amount, Money }
-import ./statement { Statement }
+import ./statement { Statement, firm }
 import ./tracing { Method, Tracing }
+import ./valuation { Valuation, Valued }
 
 type Percent = Decimal(2)
 
 // Compares each client's recovery under the methods, and then shows where each says the money went.
-pub fn render(history: Statement) -> Text {
+// Without a valuation, the assets count at cost.
+pub fn render(history: Statement, worths: Valuation? = none) -> Text {
   tracings = Method.all.map(method => tracing.follow(history, method))
+  valued: List<Valued?> = tracings.map(traced => worths?.apply(traced))
+  basis = if worths is none { "cost" } else { "their worth" }
   clients = labels.of(history.clients())
   assets = labels.of(history.assets())
   has_payouts = history.movements.any(movement => movement is :payout(_, _))
 
   var sections: List<Text> = [
     "Remaining in the account: {figure(history.balance)}\n",
-    heading("Recovery: money in the account, and in assets at cost")
-      + comparison(clients, tracings, has_payouts),
+    heading("Recovery: money in the account, and in assets at {basis}")
+      + comparison(clients, tracings, valued, has_payouts),
   ]
   if has_payouts {
     sections.push(heading("Payouts made with other owners' money") + payouts(clients, tracings))
@@ -26,13 +30,15 @@ pub fn render(history: Statement) -> Text {
 
   for at, method in Method.all {
     sections.push(heading(method.title) + whereabouts(clients, tracings[at], has_payouts))
-    if not assets.is_empty() { sections.push(asset_owners(assets, clients, tracings[at])) }
+    if not assets.is_empty() {
+      sections.push(asset_owners(assets, clients, tracings[at], valued[at]))
+    }
   }
 
   sections.join("\n")
 }
 
-fn comparison(clients: [Text], tracings: [Tracing], has_payouts: Bool) -> Text {
+fn comparison(clients: [Text], tracings: [Tracing], valued: [Valued?], has_payouts: Bool) -> Text {
   var titles = payment_titles(has_payouts)
   for method in Method.all { titles.push(method.title) }
 
@@ -40,7 +46,13 @@ fn comparison(clients: [Text], tracings: [Tracing], has_payouts: Bool) -> Text {
   for at, client in clients {
     // What a client paid in and was paid is the same under every method.
     var amounts = payments(tracings[0].clients[at], has_payouts)
-    for traced in tracings { amounts.push(traced.clients[at].recovery()) }
+    for column, traced in tracings {
+      amounts.push(match valued[column] {
+        some(at_worth) => at_worth.recoveries[at]
+        none => traced.clients[at].recovery()
+      })
+    }
+
     sheet.add(client, amounts)
   }
 
@@ -70,7 +82,7 @@ fn payouts(clients: [Text], tracings: [Tracing]) -> Text {
 fn whereabouts(clients: [Text], traced: Tracing, has_payouts: Bool) -> Text {
   var sheet =
     Totaled.new("Owner", payment_titles(has_payouts) + ["In account", "In assets", "Spent"])
-  for_each_owner(clients, traced, (owner, share) => {
+  for_each_owner(clients, traced, (_, owner, share) => {
     sheet.add(
       owner,
       payments(share, has_payouts) + [share.in_account, share.in_assets(), share.spent],
@@ -107,14 +119,21 @@ fn Totaled.finish(edit self) -> Text {
   table_of(@rows, label_count: 1)
 }
 
-fn asset_owners(assets: [Text], clients: [Text], traced: Tracing) -> Text {
+fn asset_owners(assets: [Text], clients: [Text], traced: Tracing, valued: Valued?) -> Text {
   var rows: List<List<Text>> = [["Asset", "Owner", "Stake", "Share"]]
+  if valued is not none { rows[0].push("Worth") }
   for at, asset in assets {
     cost = traced.firm.stakes[at] + traced.clients.sum(share => share.stakes[at])
-    for_each_owner(clients, traced, (owner, share) => {
+    for_each_owner(clients, traced, (number, owner, share) => {
       stake = share.stakes[at]
       if stake > 0 {
-        rows.push([asset, owner, figure(stake), percentage(stake, cost)])
+        var cells: List<Text> = [asset, owner, figure(stake), percentage(stake, cost)]
+        if valued is some(at_worth) {
+          parts = at_worth.assets[at]
+          cells.push(figure(if number == firm { parts.firm } else { parts.clients[number - 1] }))
+        }
+
+        rows.push(cells)
       }
     })
   }
@@ -122,10 +141,10 @@ fn asset_owners(assets: [Text], clients: [Text], traced: Tracing) -> Text {
   table_of(rows, label_count: 2)
 }
 
-// Visits the clients, and then the firm if it paid anything in.
-fn for_each_owner(clients: [Text], traced: Tracing, visit: fn(Str, Share)) {
-  for at, client in clients { visit(client, traced.clients[at]) }
-  if traced.firm.paid_in > 0 { visit(labels.the_firm, traced.firm) }
+// Visits the clients, and then the firm if it paid anything in, each with their number as an owner.
+fn for_each_owner(clients: [Text], traced: Tracing, visit: fn(Size, Str, Share)) {
+  for at, client in clients { visit(at + 1, client, traced.clients[at]) }
+  if traced.firm.paid_in > 0 { visit(firm, labels.the_firm, traced.firm) }
 }
 
 fn heading(title: Str) -> Text { "{title}\n{"-".repeat(title.size)}\n" }

@@ -1,4 +1,4 @@
-import ./generated { Step, affordable, history_of, owner_count }
+import ./generated { Step, affordable, history_of, owner_count, some_worths }
 import ./helpers { entry, statement_of }
 
 // The report's lines, each split into its cells.
@@ -137,6 +137,42 @@ test "every figure in a report is the traced one, beside the right name" (drawn:
 
   printed = rows_of(render(history))
   expect printed.filter(row => not row.is_empty() and not row[0].starts_with("-")) == expected
+}
+
+test "worths change the recoveries and add a column to the assets, and nothing else" (
+  drawn: List<Step>,
+  pennies: [u16?; 3],
+) {
+  history = history_of(affordable(drawn))
+  worths = Valuation.of(history, some_worths(history, pennies))
+  valued = Method.all.map(method => worths.apply(tracing.follow(history, method)))
+  var expected = render(history).split_text("\n\n").map(rows_of)
+
+  title = "Recovery: money in the account, and in assets at their worth"
+  expected[1][0] = [title]
+  expected[1][1] = ["-".repeat(title.size)]
+  for column, found in valued {
+    for at, amount in found.recoveries + [found.recoveries.sum()] {
+      edit cells = expected[1][3 + at]
+      cells[cells.size - 3 + column] = shown(amount)
+    }
+  }
+
+  var asset_tables = 0
+  for edit rows in expected {
+    if rows[0][0] != "Asset" { continue }
+    rows[0].push("Worth")
+    for edit cells in rows[1..] {
+      asset = history.assets().find(cells[0]) else panic("that's an asset")
+      parts = valued[asset_tables].assets[asset]
+      client = history.clients().find(cells[1])
+      cells.push(shown(if client is some(at) { parts.clients[at] } else { parts.firm }))
+    }
+
+    asset_tables += 1
+  }
+
+  expect render(history, worths).split_text("\n\n").map(rows_of) == expected
 }
 
 // That tracing never overflows isn't proved, and the other generated amounts are small.

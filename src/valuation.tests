@@ -1,4 +1,4 @@
-import ./generated { Step, affordable, history_of }
+import ./generated { Step, affordable, history_of, some_worths }
 import ./helpers { statement_of }
 import ./statement { Kind }
 import ./tracing { Method }
@@ -75,18 +75,6 @@ test "the largest worths don't overflow, even together" {
   whole = Parts { clients: [most], firm: 0 }
   expect valued(history, each(Method.all), worths_of([("Yacht", most), ("Car", most)]))
     == Valued { assets: [whole, whole], recoveries: [most] }
-}
-
-// Gives a worth to some of the assets, the newest first.
-fn some_worths(history: Statement, pennies: [u16?]) -> List<Worth> {
-  var given = List<Worth>()
-  for asset, name in reverse history.assets() {
-    if pennies[asset] is some(worth) {
-      given.push(Worth { asset: name, amount: Money.units(worth) })
-    }
-  }
-
-  given
 }
 
 // The cost comes from the statement, and not from the stakes.
