@@ -95,3 +95,113 @@ test "a damaged statement is refused or reported, and never panics" (position: u
   history = trace_money.parse_csv(damaged.utf8_lossy()) catch _ { return }
   expect report.render(history).starts_with("Remaining in the account: ")
 }
+
+test "an asset counts at the worth that it's given" with scenarios {
+  with_tool(() => {
+    input = header + """
+      2024-01-05,client deposit,10000.00,Ann
+      2024-02-05,client deposit,30000.00,Bo
+      2024-03-05,purchase,20000.00,Yacht
+      2024-04-05,client deposit,40000.00,Cy
+      2024-05-05,withdrawal,30000.00,
+      """
+    stdout = """
+      Remaining in the account: 30,000.00
+
+      Recovery: money in the account, and in assets at their worth
+      ------------------------------------------------------------
+      Client    Paid in  First in, first out  Proportional    Rolling
+      Ann     10,000.00             6,000.00      5,250.00   5,500.00
+      Bo      30,000.00             6,000.00     15,750.00  16,500.00
+      Cy      40,000.00            30,000.00     21,000.00  20,000.00
+      Total   80,000.00            42,000.00     42,000.00  42,000.00
+
+      First in, first out
+      -------------------
+      Owner    Paid in  In account  In assets      Spent
+      Ann    10,000.00        0.00  10,000.00       0.00
+      Bo     30,000.00        0.00  10,000.00  20,000.00
+      Cy     40,000.00   30,000.00       0.00  10,000.00
+      Total  80,000.00   30,000.00  20,000.00  30,000.00
+
+      Asset  Owner      Stake   Share     Worth
+      Yacht  Ann    10,000.00  50.00%  6,000.00
+      Yacht  Bo     10,000.00  50.00%  6,000.00
+
+      Proportional
+      ------------
+      Owner    Paid in  In account  In assets      Spent
+      Ann    10,000.00    3,750.00   2,500.00   3,750.00
+      Bo     30,000.00   11,250.00   7,500.00  11,250.00
+      Cy     40,000.00   15,000.00  10,000.00  15,000.00
+      Total  80,000.00   30,000.00  20,000.00  30,000.00
+
+      Asset  Owner      Stake   Share     Worth
+      Yacht  Ann     2,500.00  12.50%  1,500.00
+      Yacht  Bo      7,500.00  37.50%  4,500.00
+      Yacht  Cy     10,000.00  50.00%  6,000.00
+
+      Rolling
+      -------
+      Owner    Paid in  In account  In assets      Spent
+      Ann    10,000.00    2,500.00   5,000.00   2,500.00
+      Bo     30,000.00    7,500.00  15,000.00   7,500.00
+      Cy     40,000.00   20,000.00       0.00  20,000.00
+      Total  80,000.00   30,000.00  20,000.00  30,000.00
+
+      Asset  Owner      Stake   Share     Worth
+      Yacht  Ann     5,000.00  25.00%  3,000.00
+      Yacht  Bo     15,000.00  75.00%  9,000.00
+
+      """
+    expect run_command("--worth Yacht=12000.00 -", input: input) == CommandResult { stdout }
+  })
+}
+
+expect parse_worth("E=mc2 Ltd= 1,234.5 ") == Worth { asset: "E=mc2 Ltd", amount: 1234.50 }
+
+const yacht_statement = header + """
+  2024-01-05,client deposit,100.00,Ann
+  2024-03-05,purchase,100.00,Yacht
+  """
+
+fn refusal_of(value: Str, reason: Str) -> CommandResult {
+  CommandResult { exit_code: 2, stderr: "trace-money: --worth \"{value}\": {reason}\n" }
+}
+
+test "a malformed worth is a bad argument, and the message shows it" with scenarios {
+  value = each(
+    "Yacht=12000.005",
+    "Yacht",
+    "Yacht=",
+    "12000",
+    "",
+    "-5",
+    "Yacht=-0.01",
+    "Yacht=12,50",
+    "Yacht=1E3",
+    "Yacht=92233720368547758.08",
+  )
+  with_tool(() => {
+    expected = refusal_of(value, "expected NAME=AMOUNT, such as Yacht=1234.50 or Yacht=0")
+    expect run_command("--worth '{value}' -", input: yacht_statement) == expected
+    expect run_command("--worth '{value}' missing.csv") == expected
+  })
+}
+
+test "an asset that's never bought, or is given again, is a bad argument" with scenarios {
+  with_tool(() => {
+    expect run_command("--worth Boat=12000.00 -", input: yacht_statement)
+      == refusal_of("Boat=12000.00", "the statement never buys this asset")
+    expect run_command("--worth Yacht=12000.00 --worth YACHT=12000.00 -", input: yacht_statement)
+      == refusal_of("YACHT=12000.00", "this asset has already been given a worth")
+  })
+}
+
+test "a part above what the client is owed is shown in full, but isn't recovered" with scenarios {
+  with_tool(() => {
+    printed = run_command("--worth Yacht=150 -", input: yacht_statement).stdout
+    expect printed.contains("\nAnn      100.00               100.00        100.00   100.00\n")
+    expect printed.count("\nYacht  Ann    100.00  100.00%  150.00\n") == 3
+  })
+}

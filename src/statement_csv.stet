@@ -135,7 +135,7 @@ fn parse_kind(word: Str, name: Str) -> Kind fails Problem {
 
 // Accepts 1234.5 and 1,234.50. It refuses 12,50 and 60.000, which mean other amounts in other
 // countries, and 1.2E+11, in which a spreadsheet has dropped digits.
-fn parse_amount(written: Str) -> Money? {
+pub fn parse_amount(written: Str) -> Money? {
   plain = written.replace(",", "")
   if plain.bytes.any(byte => byte.is_letter()) { return none }
   amount = Money.units(try decimal.read_entered(plain, 2))
