@@ -48,3 +48,29 @@ tr -d ',.' < report.txt | awk -v balance="$(cat balance)" '
 code=0
 "$PROGRAM" statement.csv > /dev/full 2> err || code=$?
 [ "$code" = 3 ] || { echo "expected exit code 3 for a full disk, but got $code"; exit 1; }
+
+# Asset N is now worth N times 20,000.01, so some have lost and some have gained.
+set --
+for asset in $(seq 0 49); do
+  if grep -q ",asset$asset\$" statement.csv; then
+    set -- "$@" --worth "asset$asset=$((asset * 20000)).$(printf %02d "$asset")"
+  fi
+done
+
+"$PROGRAM" "$@" statement.csv > valued.txt
+
+# Under each method, an asset's parts add up to its worth, and nobody recovers more than they paid.
+tr -d ',.' < valued.txt | awk -v assets="$(($# / 2))" '
+  /^Client / { recoveries = 1; next }
+  /^Total / { recoveries = 0 }
+  recoveries && ($3 > $2 || $4 > $2 || $5 > $2) { print "this is more than is owed: " $0; exit 1 }
+  /^Asset / { table++ }
+  /^asset/ { parts[table " " substr($1, 6)] += $NF }
+  END {
+    for (key in parts) {
+      split(key, words, " ")
+      if (parts[key] != words[2] * 2000001) { print "the parts do not add up for " key; exit 1 }
+      checked++
+    }
+    if (checked == 0 || checked != 3 * assets) exit 1
+  }'
