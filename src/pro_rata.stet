@@ -50,6 +50,21 @@ pub fn split(amount: Amount, weights: [Amount]) -> List<Amount> {
   parts.map(part => part)
 }
 
+// Rounds as `split` does, but the amount may be more than the weights, as an asset's worth may be.
+pub fn apportion(amount: Amount, weights: [Amount]) -> List<Amount> {
+  require weights.sum() > 0
+  claim result.size == weights.size and result.sum() == amount
+  claim every i, part in result {
+    is_proportional(part.units, amount.units, weights[i].units, weights.sum().units)
+  }
+
+  claim if amount == weights.sum() { result == weights }
+
+  parts = amount.split_by_weights(weights.map(weight => weight.units))
+    else panic("there's a weight above 0")
+  parts.map(part => part)
+}
+
 // Splits one withdrawal after another among the same holders.
 //
 // If each were rounded by itself, the odd penny could fall on the same holder every time, and a

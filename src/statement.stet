@@ -154,7 +154,14 @@ pub fn Statement.clients(self) -> [Text] { @client_register.names }
 pub fn Statement.assets(self) -> [Text] { @asset_register.names }
 
 // The position in `assets()` of the asset that has this name.
-pub fn Statement.find_asset(self, name: Str) -> Size? { @asset_register.find(name) }
+pub fn Statement.find_asset(self, name: Str) -> Size? {
+  claim match result {
+    some(number) => is_listed_at(@assets(), @assets(), number, name)
+    none => every listed in @assets() { key_of(listed) != key_of(unicode.trim(name)) }
+  }
+
+  @asset_register.find(name)
+}
 
 // Adds the next entry. Entries of the same day happened in the order that they're added.
 pub fn Statement.add(edit self, entry: Entry) fails Refusal {
