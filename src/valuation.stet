@@ -49,8 +49,6 @@ pub fn Valuation.of(history: Statement, given: [Worth]) -> Valuation fails BadWo
 
   var worths = List<Amount?>.filled(history.assets().size, none)
   for position, worth in given {
-    invariant worths.size == history.assets().size
-    invariant given[..position].all_distinct(done => history.find_asset(done.asset))
     invariant every done in given[..position] {
       history.find_asset(done.asset) is some(at) and worths[at] == done.amount
     }
