@@ -54,11 +54,25 @@ Other owners' money has paid any rest, so those owners take over that much of th
 If a statement has a payout, the report gains a column "Paid out", and a table of how much of each
 client's payouts was made with other owners' money. A recovery doesn't include payouts.
 
+Assets count at cost, unless you say what they're now worth, once for each asset:
+
+    tmp/trace-money --worth Yacht=12,000.00 examples/statement.csv
+
+The name is all that comes before the last `=`. The amount is written as in a statement, and may be
+0. Each method divides the worth among the asset's owners by their stakes, and a client's part
+counts toward their recovery in place of their stake. The tables of assets gain a column "Worth",
+with each owner's part, and the columns "In assets" stay at cost.
+
+**A recovery never exceeds what the client is owed,** even if an asset has gained. "Worth" still
+shows their whole part, so the recoveries can then add up to less than the clients' money and parts.
+Who gets that surplus is an open question in [NOTES.md](NOTES.md).
+
 The command exits with 1 for a bad statement, 2 for a bad argument or a file that it can't read, and
 3 if it can't write the report. Its time grows with clients times withdrawals and repayments: 1,000
 clients and 50,000 entries take about a second, and 10,000 clients and 300,000 entries take about a
 minute. The report and its memory grow with clients times assets: 5,000 clients and 2,000 assets
-make 110 MB of report, and need 730 MB.
+make 110 MB of report, and need 730 MB. If every client has a stake in every asset, that's 690 MB of
+report and 2.8 GB. `--worth` can take about half as much time and memory again.
 
 A payout that the client's own money doesn't cover counts as a withdrawal for each asset that it
 reaches, and one for spent money. With 2,000 clients, 100,000 entries and payouts as common as
@@ -74,6 +88,10 @@ Add each `Entry` to a `Statement`, or read one with `parse_csv`. Then `follow(hi
 returns a `Share` for each client and one for the firm, with `paid_in`, `paid_out`, `owed()`,
 `in_account`, `spent`, `stakes` and `recovery()`. Beside the shares, `paid_by_others` has how much
 of each client's payouts was other owners' money, or none under the proportional method.
+
+Those figures are at cost. To count the assets at their worth, pass a `Worth` for any of them to
+`Valuation.of(history, worths)`, which refuses an asset that's never bought or is given again. Its
+`apply(traced)` returns each asset's `Parts` and each client's recovery under that method.
 [examples/library.stet](examples/library.stet) is a whole program that uses the library.
 
 ## What's proved, and what's only tested
@@ -117,14 +135,23 @@ These are proved for every statement that the library traces:
 - The proportional method takes rolling's steps with the clients as one body. The firm ends with
   what that leaves it, and the clients share the rest. They divide their part of the account by
   what they're owed, to within a penny, and their spent money to within two. So each client's
-  recovery is within two pennies of their proportion.
+  recovery at cost is within two pennies of their proportion.
+- A worth goes to the one asset whose name it matches. The library refuses worths just when one
+  matches no asset, or two match the same one.
+- The owners' parts of an asset add up exactly to its worth, or to its cost if it has none. Each is
+  in proportion to that owner's stake, to within a penny.
+- With worths, a client recovers their money in the account and their parts, or what they're owed if
+  that's less.
+- Giving an asset's cost as its worth changes no recovery, whatever the other assets are worth. With
+  every asset at its cost, the recoveries are those without worths.
 
 These are only tested, by worked examples and against plain models on generated statements:
 
 - How the proportional method divides each asset among the clients, and that the firm's unmarked
   deposit changes no single client's share under it.
 - Who gets an odd penny.
-- Which reason a refused entry is given, and the sum in its message.
+- Which reason a refused entry or worth is given, and what its message shows.
+- Reading the value of `--worth`, and that the report without it is the one at cost.
 - That rounding doesn't build up over a long run of payouts, and of withdrawals that go to spent
   money and a few assets. Those tests hold each figure within two pennies of its exact value under
   the rolling method, and four under the proportional. First in, first out is tested to match
@@ -135,8 +162,9 @@ Of reading the CSV, it's proved that a row with a cell that isn't blank adds an 
 and that a column is found only if just one heading names it. The rest is only tested, including how
 the text is divided into rows. So are which spellings of a name match, and laying out the report.
 
-The proofs cover calls that return. That tracing never overdraws an owner or overflows isn't proved.
-It's tested up to the largest amounts and checked on every call, and a fault would stop the program.
+The proofs cover calls that return. That tracing never overdraws an owner, and that neither it nor
+dividing a worth overflows, isn't proved. It's tested up to the largest amounts and checked on every
+call, and a fault would stop the program.
 
 ## Where rounding can build up
 

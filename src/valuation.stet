@@ -69,7 +69,8 @@ pub fn Valuation.of(history: Statement, given: [Worth]) -> Valuation fails BadWo
 pub data Parts { clients: List<Amount>, firm: Amount }
 
 // One method's results with the assets at their worth. `assets` is in the order of the statement's
-// `assets()`, and `recoveries` is in the order of its `clients()`.
+// `assets()`, and `recoveries` is in the order of its `clients()`. A recovery stops at what the
+// client is owed, even if their parts come to more.
 pub data Valued { assets: List<Parts>, recoveries: List<Amount> }
 
 // `traced` has to come from the same statement as the valuation.
