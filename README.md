@@ -106,40 +106,44 @@ These are proved for every statement that the library traces:
   spent, none of which is negative. So nobody recovers more than they're owed.
 - The stakes in an asset add up exactly to what it cost, and the spent money to the withdrawals.
 - With no withdrawal or purchase, every client recovers exactly what they're owed.
-- The firm's unmarked deposits never lift the clients' total in the account above its lowest balance
-  plus their deposits and the firm's repayments since then. Except under the proportional method,
-  that holds of each client too.
+- However low the balance once fell, the clients have no more in the account than that, plus their
+  deposits and the firm's repayments since. The firm's unmarked deposits don't raise that limit.
+  Except under the proportional method, it holds of each client too.
 - First in, first out and rolling reach their results one entry at a time, by only these steps
   (src/steps.stet and src/payouts.stet):
-  - A deposit adds to its payer's money in the account and changes nothing else. So wherever the
-    firm's unmarked deposit comes, it leaves every client's account, stakes and spent money alone.
+  - A deposit adds to its payer's money in the account and changes nothing else. So the firm's
+    unmarked deposit restores nothing to a client. It can still raise a recovery, by bearing part of
+    a later withdrawal or payout.
   - A repayment makes good spent money first and then each asset, oldest first, as far as it goes.
     Each client gets their proportion of each, to within a penny, and the firm takes their place.
     What's left is the firm's.
   - A withdrawal moves owners' money from the account to where it went, and gives nobody anything
     back.
   - A payout takes the client's own money in the account, then their spent money, and then their
-    stakes, oldest asset first. The others bear just the part that the client's own money doesn't
-    cover, which is what `paid_by_others` adds up. So a payout that it covers takes nothing from
-    anyone else. Each loss is charged in turn, by the method's rule for a withdrawal, below.
-- First in, first out leaves the last money to have come in. Whoever deposited any part of that
-  still has it, less at most their payouts. That settles every share of the account, unless there
-  were payouts or part of it came from a repayment.
-- First in, first out keeps each deposit and each repayment as one lot in a queue (src/queue.stet).
-  A withdrawal or a purchase uses up the oldest lots. What it takes from the next is charged to that
-  lot's owners by what each still has in it, to within a penny, whichever of them deposited first.
-  A payout takes the client's oldest money, and leaves all other money in its place.
+    stakes, oldest asset first. If their money in the account covers it, nobody else loses anything.
+    Otherwise the other owners bear just the rest, which `paid_by_others` adds up. Each loss that
+    they take over is charged in turn, by the method's rule for a withdrawal, below.
+- Under first in, first out, the balance is the last money to have come in. Whoever deposited any
+  part of that still has it, less at most their payouts.
+- Under first in, first out, a withdrawal or a purchase uses up the oldest deposits and repayments
+  first (src/queue.stet). A repayment's owners bear what's taken from it by what each still has in
+  it, to within a penny. A payout takes the client's oldest money, and other money keeps its place.
 - Rolling charges each owner in proportion to what they held just before the withdrawal, to within a
-  penny. So it never charges a client for one made before their deposit, even if they had deposited
-  and lost money earlier.
-- The proportional method takes rolling's steps with the clients as one body. The firm ends with
-  what that leaves it, and the clients share the rest. They divide their part of the account by
-  what they're owed, to within a penny, and their spent money to within two. So each client's
-  recovery at cost is within two pennies of their proportion.
+  penny. So it never charges a client for one made before their deposit. But if their money pays for
+  another client's payout, they can take over an older loss or stake.
+- The proportional method divides the money between the firm and all the clients together, as
+  rolling would. The clients share their part of the account by what they're owed, to within a
+  penny, and their spent money to within two. So each client's recovery at cost is within two
+  pennies of their proportion.
+
+These are proved of worths, provided that a valuation is applied to its own statement's results. The
+command does that, but the library checks only that the number of assets is the same.
+
 - A worth goes to the one asset whose name it matches. The library refuses worths just when one
   matches no asset, or two match the same one.
 - The owners' parts of an asset add up exactly to its worth, or to its cost if it has none. Each is
-  in proportion to that owner's stake, to within a penny.
+  in proportion to that owner's stake, to within a penny. But the stakes are already rounded, so if
+  an asset is worth 1,000 times its cost, an odd penny of stake becomes 10.00.
 - With worths, a client recovers their money in the account and their parts, or what they're owed if
   that's less.
 - Giving an asset's cost as its worth changes no recovery, whatever the other assets are worth. With
@@ -147,24 +151,28 @@ These are proved for every statement that the library traces:
 
 These are only tested, by worked examples and against plain models on generated statements:
 
-- How the proportional method divides each asset among the clients, and that the firm's unmarked
-  deposit changes no single client's share under it.
+- How the proportional method divides each asset among the clients. With worths, their recoveries
+  depend on that, so it isn't proved that those are in proportion to what they're owed.
+- That under the proportional method, the firm's unmarked deposit changes no single client's share
+  when it's made.
 - Who gets an odd penny.
+- Which spellings of a name match. [REVIEWS.md](REVIEWS.md) has some that should, and don't.
+- Reading the CSV and the value of `--worth`. Just two steps are proved: a row that isn't blank adds
+  an entry or is refused, and a column is found only if exactly one heading names it. Finding the
+  rows, passing every one to that step, and reading their cells are only tested.
 - Which reason a refused entry or worth is given, and what its message shows.
-- Reading the value of `--worth`, and that the report without it is the one at cost.
+- The report: that each figure is in the right row and column, its totals and percentages, and that
+  it's at cost without `--worth`.
 - That rounding doesn't build up over a long run of payouts, and of withdrawals that go to spent
   money and a few assets. Those tests hold each figure within two pennies of its exact value under
   the rolling method, and four under the proportional. First in, first out is tested to match
   rolling while the account holds just one repayment. The next section says where rounding can build
   up.
 
-Of reading the CSV, it's proved that a row with a cell that isn't blank adds an entry or is refused,
-and that a column is found only if just one heading names it. The rest is only tested, including how
-the text is divided into rows. So are which spellings of a name match, and laying out the report.
-
-The proofs cover calls that return. That tracing never overdraws an owner, and that neither it nor
-dividing a worth overflows, isn't proved. It's tested up to the largest amounts and checked on every
-call, and a fault would stop the program.
+The proofs say that an answer keeps these rules, but not that the program always reaches an answer.
+They rely on three things that are checked on every call, and tested up to the largest amounts: no
+owner is overdrawn, no sum overflows, and a withdrawal's odd pennies are all charged, so that its
+parts add up. A fault in any of those would stop the program.
 
 ## Where rounding can build up
 
