@@ -64,3 +64,88 @@ Each of these follows the rules as written, but could hurt a user, and the repor
 
 Two more gaps are as README.md describes them, and the owner has settled both. Stray quotes hid the
 line `,client deposit,7,Cy`, and a hundred repayments of 0.01 all went to one client.
+
+## 2027-01-08, second review, at f368a4f
+
+Two bugs were found: stray quotes can lose or change a good entry, and payouts can be slow. None was
+found in the figures that are traced from a statement once it's read. The bug above is still there.
+
+### What was tried
+
+This review looked where the one above didn't.
+
+- Stray quotes under all 120 orders of five columns, and beside a real note of several lines. The
+  lines that messages name, after blank lines and such notes.
+- 3,000 short statements, and 2,000 that repeat a few entries 300 times, against a separate model to
+  50 digits: the account, spent money, each stake, and payouts made with others' money. Only case 4,
+  below, was more than two pennies out. Each report was also byte for byte the one from before
+  `--worth` (ac20586).
+- Up to 300,000 clients who each come once, 10,000 repayments to 10,000 clients, and payouts from
+  behind 2,000 repayments.
+- Greek, Hebrew, Japanese and German names, and names with control characters. UTF-16, a folder as
+  the statement, closed input and output, the report piped back in, and ways of placing `--worth`.
+
+### Bug 1: stray quotes lose or change an entry that has a good date and kind
+
+README.md says of two stray quotes: "That's refused if it hides a line with a date and a kind." By
+NOTES.md's rules 7 and 10, an entry's money goes to the client that it names, and a row is traced or
+refused. The owner has accepted only that a line *without* a good date or kind can be left out.
+
+**(a) Every entry is good.** The notes are ditto marks, and one address runs over two lines.
+
+    date,address,kind,amount,name,note
+    2024-01-05,"Flat 1
+    The Mews",client deposit,500,Ann,"
+    2024-01-06,High St,client deposit,600,Bo,"
+
+**Right:** refused, as it is when the address is on one line.
+
+**Seen:** exit code 0, and a report of 500.00 with Ann as the only client. Bo's 600.00 is gone.
+
+**(b) The second line leaves a repeated date blank,** as banks often do.
+
+    date,kind,name,note,amount
+    2024-01-05,client deposit,Ann,house sale,500
+    2024-01-06,client deposit,Bo,",600
+    ,client deposit,Cy,",700
+
+**Right:** refused, as it is without the ditto marks, or with Cy's date. At worst, Cy's line is left
+out and Bo has his 600.00.
+
+**Seen:** exit code 0. Bo has paid in and recovers 700.00, which is Cy's money, and Cy isn't listed.
+With the columns as `date,note,kind,amount,name`, it's Bo's good line that vanishes, and Cy has
+700.00. Bo's entry is lost or changed under 30 of the 120 orders. A blank kind can do the same.
+
+### Bug 2: payouts that the clients' own money covers can take minutes
+
+Each client deposits once and is soon paid in full, as at a firm that sends money abroad. Nothing is
+misspent until the last line.
+
+    awk 'BEGIN { print "date,kind,amount,name"
+      for (i = 0; i < 300000; i++) {
+        print "2024-01-05,client deposit,100,c" i
+        if (i >= 100) print "2024-01-05,payout,100,c" (i - 100) }
+      print "2024-01-05,withdrawal,1000," }' | tmp/main - > /dev/null
+
+**Right:** seconds. README.md says that the time grows with clients times withdrawals, repayments
+and payouts that aren't covered, and there's just one of those. With a deposit in place of each
+payout, it takes 1.4 seconds.
+
+**Seen:** 115 seconds. It's 3 seconds for 50,000 clients, 13 for 100,000 and 58 for 200,000. This is
+the lesser bug, since it takes far more clients than the 2,000 that the owner asked about.
+
+### For the owner to decide
+
+1. **A Hebrew name can reverse its row's figures on screen.** The file has
+   `שרה  100.00  0.00  50.00  30.00`, for paid in and the three methods. Laid out by Unicode's rules
+   for mixed directions (tried with FriBidi), that reads 30.00, 50.00, 0.00, 100.00 and then the
+   name, under headings that haven't moved. So in a viewer that follows those rules, she seems to
+   have paid in 30.00, and to recover 100.00 by rolling.
+2. **A Greek name in capitals is usually a second client.** Greek drops its accents in capitals, so
+   `Νίκος` is written `ΝΙΚΟΣ`, and those are two clients. Accents are meant to count, but only a
+   test says so. It's worth deciding along with the Turkish names above.
+3. **`Weiß` and `Weiss` are one client,** though they can be two people's surnames. Their money is
+   added up under the first spelling. That's the price of matching `WEISS` to both.
+4. **Rounding can build up in "Payouts made with other owners' money",** with no repayment or asset,
+   which isn't one of README.md's three ways. Repeat 300 times: Ann deposits 0.09, the firm deposits
+   0.05, 0.05 is spent, and Ann is paid 0.09. Rolling shows 9.00, and the exact figure is 9.64.
