@@ -137,6 +137,26 @@ test "two ditto marks don't hide a payout" {
   expect parse(text) fails BadLine { line: 2, problem: :entry_in_quotes }
 }
 
+test "two ditto marks don't give one client the amount from a line that has no date" {
+  text = """
+    date,kind,name,note,amount
+    2024-01-05,client deposit,Ann,house sale,500
+    2024-01-06,client deposit,Bo,",600
+    ,client deposit,Cy,",700
+    """
+  expect parse(text) fails BadLine { line: 3, problem: :entry_in_quotes }
+}
+
+test "two ditto marks don't hide an entry behind one whose address runs over two lines" {
+  text = """
+    date,address,kind,amount,name,note
+    2024-01-05,"Flat 1
+    The Mews",client deposit,500,Ann,"
+    2024-01-06,High St,client deposit,600,Bo,"
+    """
+  expect parse(text) fails BadLine { line: 2, problem: :entry_in_quotes }
+}
+
 test "a stray quote can't turn the first entry into more headings" {
   text = """
     note,date,kind,amount,name,"
