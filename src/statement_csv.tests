@@ -106,6 +106,75 @@ test "no entry is lost between two quotes, whichever column and rows they're in"
   expect parse(text_of(rows)) fails BadLine { .. }
 }
 
+// Puts the columns in the order that has this number. Five columns have 120 orders.
+fn reordered(rows: [List<Text>], order: Size) -> List<List<Text>> {
+  rows.map(row => {
+    var cells = List<Text>(), rest = order
+    for at, cell in row {
+      cells.insert(rest % (at + 1), cell)
+      rest /= at + 1
+    }
+
+    cells
+  })
+}
+
+// The quotes change nothing, or the statement is refused. So they can't cover up a bad line either.
+fn expect_no_harm(quoted: Str, plain: Str) {
+  history = parse(quoted) catch _ { return }
+  expect complaint(plain) == "accepted"
+  expect history == parse(plain)
+}
+
+test "two quotes in any cells of two lines do no harm, whatever the order of the columns" {
+  var rows: List<List<Text>> = [
+    ["date", "kind", "amount", "name", "note"],
+    ["2024-01-05", "client deposit", "600", "Bo", ""],
+    ["2024-01-06", "client deposit", "700", "Cy", ""],
+  ]
+
+  // Blanking a note leaves both entries good.
+  rows[each(1, 2)][each(0..5)] = ""
+  for order in 0..120 {
+    plain = reordered(rows, order)
+    for opened in 0..5 {
+      for closed in 0..5 {
+        var quoted = copy plain
+        quoted[1][opened].insert(0, `"`)
+        quoted[2][closed].add(`"`)
+        expect_no_harm(text_of(quoted), text_of(plain))
+      }
+    }
+  }
+}
+
+// How one line is mistyped. A spoiled cell is blank or has nonsense in it.
+data Slip { has_ditto: Bool, spoiled: u8?, is_blank: Bool }
+
+test "ditto marks do no harm among lines that have all their cells, good or bad" (
+  drawn: List<(Step, Slip)>,
+  order: u16,
+  has_second_note: Bool,
+) {
+  var rows = table_of(affordable(drawn.map(line => line.0)))
+  for edit row in rows {
+    row.grow_by(if has_second_note { 2 } else { 1 }, "")
+  }
+
+  var quoted = copy rows
+  for at in 1..rows.size {
+    slip = drawn[at - 1].1
+    if slip.spoiled is some(cell) {
+      rows[at][cell % 4] = if slip.is_blank { "" } else { "?" }
+      quoted[at] = rows[at]
+    }
+
+    if slip.has_ditto { quoted[at][4] = `"` }
+  }
+
+  expect_no_harm(text_of(reordered(quoted, order)), text_of(reordered(rows, order)))
+}
+
 test "a spreadsheet's export is read, with its columns in any order" {
   text =
     "\u{feff}Name,Note, Amount ,Kind,Date\r\n,,,,\r\nAnn,rent, 5 ,Client Deposit,2024-01-05\r\n"
