@@ -35,6 +35,8 @@
 13. Without `--worth`, the report counts assets at cost, and shows nothing of their worth.
 14. The owners' parts of an asset add up exactly to its worth.
 15. Giving an asset's cost as its worth changes no recovery.
+16. If each entry is typed on its own line with all its cells, stray quotes never lose or change
+    one, whatever the order of the columns.
 
 ## Other rules
 
@@ -103,8 +105,9 @@
 - An amount has at most two decimal places, and may have commas between its thousands. All the
   deposits together can't exceed 92,233,720,368,547,758.07.
 - Only a wholly blank row is skipped. A header that repeats any of the four columns is refused.
-- A quoted cell can run over several lines. But if that joins two lines that each have a date and a
-  kind, or one such line to the header, the row is refused, since stray quotes may hide an entry.
-  Any other line passes for part of the note, even `,client deposit,7.00,Cy`, which has no date. The
-  owner has settled this: refusing more would also refuse real notes.
+- The rule on commas in a row of several lines applies to the header too. A carriage return by
+  itself counts as a line break there. A row with the wrong number of cells is refused for that
+  first.
+- A row is also refused if its quotes join two lines that each have a date and a kind, or one such
+  line to the header, however few commas it has.
 - The first bad line stops the command, which names the line and prints no report.

@@ -37,8 +37,12 @@ happened. Names that differ only in case, spacing or invisible characters are th
 asset.
 
 A quoted note can run over several lines, so two stray quotes make one note of all that's between
-them. That's refused if it hides a line with a date and a kind. But stray quotes can hide a line
-that lacks a good date or kind, and the report then leaves it out with no warning.
+them. So a row that runs over several lines is refused if the commas inside its cells are enough for
+another row: with five columns, that's four or more. **This refuses a few real notes too,** such as
+a long address, and the mend is to put the note on one line. Type each entry on its own line with
+all its cells. Otherwise stray quotes can still lose or change an entry with no warning, when they
+join it to a line that's short of cells. They can also turn a line that lacks a good date or kind
+into more headings, though any ordinary row below it is then refused.
 
 | kind | name | What it is |
 |-|-|-|

@@ -26,8 +26,8 @@ fn Problem.message(self) -> Text {
   match self {
     :not_csv(reason) => "{reason.message()}"
     :missing_column(column) => "the header has no column named {column}"
-    :entry_in_quotes =>
-      "a quote opens here and closes on a later line, hiding an entry between them"
+    :entry_in_quotes => "a quote opens here and closes on a later line, which may hide an entry; "
+      + "a real note can go on one line"
     :bad_date => "expected a date such as 2024-03-31"
     :bad_kind =>
       "the kind has to be client deposit, firm deposit, repayment, withdrawal, purchase or payout"
@@ -74,7 +74,7 @@ fn parse_header(row: [Text]) -> Columns fails Problem {
     count: row.size,
   }
 
-  if entries_in(row) > 0 { fail :entry_in_quotes }
+  if could_hold_another_row(row) or entries_in(row) > 0 { fail :entry_in_quotes }
   columns
 }
 
@@ -92,7 +92,7 @@ fn add_row(edit history: Statement, row: [Text], columns: Columns) fails Problem
   }
 
   if row.size != columns.count { fail :not_csv(:wrong_cell_count) }
-  if entries_in(row) > 1 { fail :entry_in_quotes }
+  if could_hold_another_row(row) or entries_in(row) > 1 { fail :entry_in_quotes }
 
   // A spreadsheet saves an empty row as commas.
   if row.all(cell => cell.is_blank()) { return }
@@ -103,8 +103,15 @@ fn add_row(edit history: Statement, row: [Text], columns: Columns) fails Problem
   history.add(Entry { date, kind, amount }) catch refusal { fail :refused(refusal) }
 }
 
-// Counts the row's lines that have a date and a kind. Two stray quotes, such as ditto marks, join
-// their lines into one valid row, and the report would then add up without the entries it hides.
+// Two stray quotes, such as ditto marks, join their lines into one valid row, and the report would
+// then add up without the entries it hides. The extra line's commas end up inside the row's cells.
+fn could_hold_another_row(row: [Text]) -> Bool {
+  row.any(cell => cell.has('\n') or cell.has('\r'))
+    and row.sum(cell => cell.count(",")) >= row.size - 1
+}
+
+// Counts the row's lines that have a date and a kind. This finds a hidden entry even if it's short
+// of cells, or has become more headings.
 fn entries_in(row: [Text]) -> Int {
   row.join(",").lines().count(line => {
     line.split(',').any(is_kind)

@@ -121,9 +121,8 @@ fn reordered(rows: [List<Text>], order: Size) -> List<List<Text>> {
 
 // The quotes change nothing, or the statement is refused. So they can't cover up a bad line either.
 fn expect_no_harm(quoted: Str, plain: Str) {
-  history = parse(quoted) catch _ { return }
-  expect complaint(plain) == "accepted"
-  expect history == parse(plain)
+  expect complaint(quoted) != "accepted"
+    or (complaint(plain) == "accepted" and parse(quoted) == parse(plain))
 }
 
 test "two quotes in any cells of two lines do no harm, whatever the order of the columns" {
@@ -194,7 +193,7 @@ test "two ditto marks don't hide the entry between them" {
     2024-01-05,client deposit,7,Cy,"
     """
   expect complaint(text)
-    == "line 3: a quote opens here and closes on a later line, hiding an entry between them"
+    == "line 3: a quote opens here and closes on a later line, which may hide an entry; a real note can go on one line"
 }
 
 test "two ditto marks don't hide a payout" {
@@ -236,7 +235,8 @@ test "a stray quote can't turn the first entry into more headings" {
 
 test "a note can run over several lines, or read like an entry on one" {
   note = each(
-    "Flat 1, The Mews,\nHigh St, Ely, Cambs",
+    "Flat 1, The Mews,\nHigh St, Ely",
+    "Flat 2, The Mews, High St, Ely, Cambs",
     "repayment,\nof a loan",
     "was 2024-01-05,repayment,5,,",
   )
@@ -244,10 +244,50 @@ test "a note can run over several lines, or read like an entry on one" {
   expect parse(text).movements == [:deposit(1, 5)]
 }
 
-test "stray quotes can hide a line that lacks a good date or kind" {
+test "a real note with too many commas is refused at the line where its row begins" {
+  text = """
+    date,kind,amount,name,note
+    2024-01-05,client deposit,500,Ann,"Flat 1,
+    Ely"
+    2024-01-06,client deposit,300,Bo,"Flat 2, The Mews,
+    High St, Ely, Cambs"
+    """
+  expect parse(text) fails BadLine { line: 4, problem: :entry_in_quotes }
+}
+
+test "a row of several lines is refused just when all its cells' commas would make another row" {
+  column_count = each(5..9)
+  commas = each(2..9)
+  line_break = each("\n", "\r\n", "\r")
+  padding = ",".repeat(column_count - 5)
+  text = "date,kind,amount,name,note{padding}\n"
+    + "2024-01-05,client deposit,\"1,000\",\"Lee, Ann\","
+    + "\"a{line_break}b{",".repeat(commas - 2)}\"{padding}\n"
+
+  if commas >= column_count - 1 {
+    expect parse(text) fails BadLine { line: 2, problem: :entry_in_quotes }
+  } else {
+    expect parse(text).movements == [:deposit(1, 1000)]
+  }
+}
+
+test "stray quotes can't hide a line that lacks a good date or kind, even in the header" {
   hidden = each(",client deposit", "2024-02-30,client deposit", "2024-01-05,deposit")
   text = "date,kind,amount,name,note\n2024-01-05,client deposit,5,Ann,\"\n{hidden},7,Cy,\"\n"
-  expect parse(text).movements == [:deposit(1, 5)]
+  expect parse(text) fails BadLine { line: 2, problem: :entry_in_quotes }
+
+  in_header = "date,kind,amount,name,\"\n{hidden},7,Cy,\"\n2024-01-05,client deposit,5,Ann,\n"
+  expect parse(in_header) fails BadLine { line: 1, problem: :entry_in_quotes }
+}
+
+test "a line that's short of cells can be hidden only if it lacks a good date or kind" {
+  start = "date,kind,amount,name,note\n2024-01-05,client deposit,5,Ann,\"\n"
+  expect parse(start + "2024-01-06,withdrawal,2,\"\n") fails BadLine {
+    line: 2,
+    problem: :entry_in_quotes,
+  }
+
+  expect parse(start + ",withdrawal,2,\"\n").movements == [:deposit(1, 5)]
 }
 
 test "a bad header is refused" {
