@@ -476,3 +476,59 @@ test "a worth is divided by the stakes that a payout leaves" with scenarios {
     expect run_command("--worth Yacht=250.50 -", input: input) == CommandResult { stdout }
   })
 }
+
+test "O'Neil is one client whichever apostrophe he's given, and ONeil is another" with scenarios {
+  with_tool(() => {
+    input = header + """
+      2024-01-02,client deposit,100.00,O'Neil
+      2024-01-03,client deposit,100.00,Bo
+      2024-01-04,withdrawal,100.00,
+      2024-01-05,client deposit,100.00,O’Neil
+      2024-01-06,payout,100.00,O‘NEIL
+      2024-01-07,client deposit,200.00,ONeil
+      """
+    stdout = """
+      Remaining in the account: 300.00
+
+      Recovery: money in the account, and in assets at cost
+      -----------------------------------------------------
+      Client  Paid in  Paid out  First in, first out  Proportional  Rolling
+      O'Neil   200.00    100.00                 0.00         75.00    50.00
+      Bo       100.00      0.00               100.00         75.00    50.00
+      ONeil    200.00      0.00               200.00        150.00   200.00
+      Total    500.00    100.00               300.00        300.00   300.00
+
+      Payouts made with other owners' money
+      -------------------------------------
+      Client  Paid out  First in, first out  Rolling
+      O'Neil    100.00                 0.00     0.00
+      Total     100.00                 0.00     0.00
+
+      First in, first out
+      -------------------
+      Owner   Paid in  Paid out  In account  In assets   Spent
+      O'Neil   200.00    100.00        0.00       0.00  100.00
+      Bo       100.00      0.00      100.00       0.00    0.00
+      ONeil    200.00      0.00      200.00       0.00    0.00
+      Total    500.00    100.00      300.00       0.00  100.00
+
+      Proportional
+      ------------
+      Owner   Paid in  Paid out  In account  In assets   Spent
+      O'Neil   200.00    100.00       75.00       0.00   25.00
+      Bo       100.00      0.00       75.00       0.00   25.00
+      ONeil    200.00      0.00      150.00       0.00   50.00
+      Total    500.00    100.00      300.00       0.00  100.00
+
+      Rolling
+      -------
+      Owner   Paid in  Paid out  In account  In assets   Spent
+      O'Neil   200.00    100.00       50.00       0.00   50.00
+      Bo       100.00      0.00       50.00       0.00   50.00
+      ONeil    200.00      0.00      200.00       0.00    0.00
+      Total    500.00    100.00      300.00       0.00  100.00
+
+      """
+    expect run_command("-", input: input) == CommandResult { stdout }
+  })
+}
