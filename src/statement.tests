@@ -114,6 +114,34 @@ test "however names are spaced or padded, the money goes to the same clients and
   expect statement_naming(pasted).movements == statement_naming(plain).movements
 }
 
+// Spells a name with any of `choices` in place of each character that's one of them.
+fn retyped(name: Str, choices: [Text], edit rng: random.Rng) -> Text {
+  name.char_list()
+    .map(char => if choices.has("{char}") { choices[rng.below(choices.size)] } else { "{char}" })
+    .join("")
+}
+
+// Each name is a different one. However they're retyped, the deposits, purchases, payouts and
+// worths find the same ones, and the first spelling is kept.
+fn expect_retyping_changes_nothing(plain: [Text], choices: [Text], seed: u32) {
+  var rng = random.new(seed)
+  first = plain.map(name => retyped(name, choices, edit rng))
+  var statement = statement_naming(first + plain.map(name => retyped(name, choices, edit rng)))
+  expect statement.clients() == first and statement.assets() == first
+  expect statement.movements == statement_naming(plain + plain).movements
+
+  for at, name in plain {
+    statement.add(on(1, :payout(retyped(name, choices, edit rng)), 1))
+    expect statement.movements.last() == :payout(at + 1, 1)
+    expect statement.find_asset(retyped(name, choices, edit rng)) == at
+  }
+}
+
+test "whichever apostrophes are typed, a name is the same wherever it's matched" (seed: u32) {
+  plain: List<Text> = ["O'Neil", "ONeil", "O Neil", "O''Neil", "'ONeil'", "ON'eil", "O`Neil", "'"]
+  expect_retyping_changes_nothing(plain, ["'", "‘", "’"], seed)
+}
+
 test "an entry that can't be traced is refused, and changes nothing" {
   var statement = Statement.new()
   statement.add(on(2, :client_deposit("Ann"), 100))
