@@ -34,7 +34,7 @@ A statement is a UTF-8 CSV file (or `-` for standard input) with the columns `da
 `kind`, `amount` (1234.50, more than 0) and `name`. Other columns are ignored. It starts from an
 empty account, so enter an opening balance as its owners' deposits. Entries go in the order they
 happened. Names that differ only in case, spacing or invisible characters are the same client or
-asset.
+asset. `'`, `‘` and `’` count as one character, so `O'Neil` is `O’Neil`, but not `ONeil`.
 
 A quoted note can run over several lines, so two stray quotes make one note of all that's between
 them. So a row that runs over several lines is refused if the commas inside its cells are enough for
