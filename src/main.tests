@@ -532,3 +532,83 @@ test "O'Neil is one client whichever apostrophe he's given, and ONeil is another
     expect run_command("-", input: input) == CommandResult { stdout }
   })
 }
+
+test "a Turkish name in capitals is the same client or asset, but accents still count"
+    with scenarios {
+  with_tool(() => {
+    input = header + """
+      2024-01-02,client deposit,100.00,Yılmaz
+      2024-01-03,client deposit,100.00,İPEK
+      2024-01-04,withdrawal,100.00,
+      2024-01-05,client deposit,100.00,YILMAZ
+      2024-01-06,payout,100.00,Yılmaz
+      2024-01-07,client deposit,100.00,ipek
+      2024-01-08,client deposit,100.00,Ipek
+      2024-01-09,client deposit,50.00,José
+      2024-01-10,client deposit,50.00,JOSE
+      2024-01-11,purchase,200.00,Işık
+      """
+    stdout = """
+      Remaining in the account: 200.00
+
+      Recovery: money in the account, and in assets at their worth
+      ------------------------------------------------------------
+      Client  Paid in  Paid out  First in, first out  Proportional  Rolling
+      Yılmaz   200.00    100.00                 0.00         60.00    37.50
+      İPEK     300.00      0.00               200.00        180.00   187.50
+      José      50.00      0.00                50.00         30.00    37.50
+      JOSE      50.00      0.00                50.00         30.00    37.50
+      Total    600.00    100.00               300.00        300.00   300.00
+
+      Payouts made with other owners' money
+      -------------------------------------
+      Client  Paid out  First in, first out  Rolling
+      Yılmaz    100.00                 0.00     0.00
+      Total     100.00                 0.00     0.00
+
+      First in, first out
+      -------------------
+      Owner   Paid in  Paid out  In account  In assets   Spent
+      Yılmaz   200.00    100.00        0.00       0.00  100.00
+      İPEK     300.00      0.00      100.00     200.00    0.00
+      José      50.00      0.00       50.00       0.00    0.00
+      JOSE      50.00      0.00       50.00       0.00    0.00
+      Total    600.00    100.00      200.00     200.00  100.00
+
+      Asset  Owner   Stake    Share   Worth
+      Işık   İPEK   200.00  100.00%  100.00
+
+      Proportional
+      ------------
+      Owner   Paid in  Paid out  In account  In assets   Spent
+      Yılmaz   200.00    100.00       40.00      40.00   20.00
+      İPEK     300.00      0.00      120.00     120.00   60.00
+      José      50.00      0.00       20.00      20.00   10.00
+      JOSE      50.00      0.00       20.00      20.00   10.00
+      Total    600.00    100.00      200.00     200.00  100.00
+
+      Asset  Owner    Stake   Share  Worth
+      Işık   Yılmaz   40.00  20.00%  20.00
+      Işık   İPEK    120.00  60.00%  60.00
+      Işık   José     20.00  10.00%  10.00
+      Işık   JOSE     20.00  10.00%  10.00
+
+      Rolling
+      -------
+      Owner   Paid in  Paid out  In account  In assets   Spent
+      Yılmaz   200.00    100.00       25.00      25.00   50.00
+      İPEK     300.00      0.00      125.00     125.00   50.00
+      José      50.00      0.00       25.00      25.00    0.00
+      JOSE      50.00      0.00       25.00      25.00    0.00
+      Total    600.00    100.00      200.00     200.00  100.00
+
+      Asset  Owner    Stake   Share  Worth
+      Işık   Yılmaz   25.00  12.50%  12.50
+      Işık   İPEK    125.00  62.50%  62.50
+      Işık   José     25.00  12.50%  12.50
+      Işık   JOSE     25.00  12.50%  12.50
+
+      """
+    expect run_command("--worth IŞIK=100 -", input: input) == CommandResult { stdout }
+  })
+}
