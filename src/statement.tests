@@ -142,6 +142,13 @@ test "whichever apostrophes are typed, a name is the same wherever it's matched"
   expect_retyping_changes_nothing(plain, ["'", "‘", "’"], seed)
 }
 
+test "whichever i is typed, a name is the same wherever it's matched" (seed: u32) {
+  plain: List<Text> = ["Işik", "Isik", "Ilik", "Iik", "Ik", "ík", "i\u{323}k", "jk", "żi", "zi"]
+
+  // The last two are İ as a letter and a dot, and what that becomes in lower case.
+  expect_retyping_changes_nothing(plain, ["I", "i", "İ", "ı", "I\u{307}", "i\u{307}"], seed)
+}
+
 test "an entry that can't be traced is refused, and changes nothing" {
   var statement = Statement.new()
   statement.add(on(2, :client_deposit("Ann"), 100))
