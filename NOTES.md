@@ -37,6 +37,8 @@
 15. Giving an asset's cost as its worth changes no recovery.
 16. If each entry is typed on its own line with all its cells, stray quotes never lose or change
     one, whatever the order of the columns.
+17. Names that match by Unicode's default rules for case and accents are one client or one asset.
+    The rules for apostrophes and the letter i only ever join more names.
 
 ## Other rules
 
@@ -92,6 +94,8 @@
 - Names are matched without their case, the white space around them, or characters that show
   nothing. Those are Unicode's default ignorable characters, such as a zero-width space or a soft
   hyphen, and the control characters that aren't white space.
+- A dot that's typed as a separate accent on an i doesn't count, since that's one way to write `İ`.
+  Its other accents do, so `í` isn't `i`.
 - Any run of white space between words counts as one space, so "AnnLee" isn't "Ann Lee". The first
   spelling is the one that's shown.
 - A client deposit or a purchase is refused as having no name if its name has only white space and

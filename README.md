@@ -34,7 +34,8 @@ A statement is a UTF-8 CSV file (or `-` for standard input) with the columns `da
 `kind`, `amount` (1234.50, more than 0) and `name`. Other columns are ignored. It starts from an
 empty account, so enter an opening balance as its owners' deposits. Entries go in the order they
 happened. Names that differ only in case, spacing or invisible characters are the same client or
-asset. `'`, `‘` and `’` count as one character, so `O'Neil` is `O’Neil`, but not `ONeil`.
+asset. `'`, `‘` and `’` count as one character, so `O'Neil` is `O’Neil`, but not `ONeil`. `I`, `i`,
+`İ` and `ı` count as one letter, so `Yılmaz` is `YILMAZ`, and also `Yilmaz`.
 
 A quoted note can run over several lines, so two stray quotes make one note of all that's between
 them. So a row that runs over several lines is refused if the commas inside its cells are enough for
@@ -160,7 +161,7 @@ These are only tested, by worked examples and against plain models on generated 
 - That under the proportional method, the firm's unmarked deposit changes no single client's share
   when it's made.
 - Who gets an odd penny.
-- Which spellings of a name match. [REVIEWS.md](REVIEWS.md) has some that should, and don't.
+- Which spellings of a name match.
 - Reading the CSV and the value of `--worth`. Just two steps are proved: a row that isn't blank adds
   an entry or is refused, and a column is found only if exactly one heading names it. Finding the
   rows, passing every one to that step, and reading their cells are only tested.
