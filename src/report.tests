@@ -175,6 +175,67 @@ test "worths change the recoveries and add a column to the assets, and nothing e
   expect render(history, worths).split_text("\n\n").map(rows_of) == expected
 }
 
+const surplus_title = "Surplus over what's owed, in nobody's recovery"
+
+// Reads a figure of any size, which has to have its commas and two places.
+fn pennies_in(cell: Str) -> i128 {
+  for at, byte in cell.bytes {
+    from_end = cell.size - at
+    expect (byte == '.') == (from_end == 3)
+      and (byte == ',') == (from_end > 3 and from_end % 4 == 3)
+  }
+
+  i128.parse(cell.replace(",", "").replace(".", ""))
+}
+
+// Adds up the figures that are this far from the end of the rows with this label.
+fn figures_of(rows: [List<Text>], label: Str, label_at: Size, from_end: Size) -> i128 {
+  var sum = i128(0)
+  for row in rows {
+    if row.get(label_at) == label { sum += pennies_in(row[row.size - from_end]) }
+  }
+
+  sum
+}
+
+test "a report shows each client's money and parts as recovery or surplus, whatever the worths" (
+  drawn: List<Step>,
+  pennies: [u16?; 3],
+  are_huge: Bool,
+) {
+  history = history_of(affordable(drawn))
+  var given = some_worths(history, pennies)
+  for edit worth in given {
+    if are_huge {
+      worth.amount = Money.units(Int.max_value() - worth.amount.units)
+    }
+  }
+
+  var tables = render(history, Valuation.of(history, given)).split_text("\n\n").map(rows_of)
+  surplus: List<List<Text>> = if tables[2][0] == [surplus_title] { tables.remove(2) } else { [] }
+  owners = tables.filter(rows => rows.any(row => row[0] == "Owner"))
+  assets = tables.filter(rows => rows[0][0] == "Asset")
+
+  var listed = List<Text>(), totals = List.filled(3, i128(0))
+  for client in history.clients() {
+    for method in 0..3 {
+      parts = if assets.is_empty() { 0 } else { figures_of(assets[method], client, 1, 1) }
+      extra = figures_of(surplus, client, 0, 3 - method)
+      expect figures_of(tables[1], client, 0, 3 - method) + extra
+        == figures_of(owners[method], client, 0, 3) + parts
+      totals[method] += extra
+      if extra > 0 { listed.push_unique(client) }
+    }
+  }
+
+  // The table has just the clients who have a surplus, and is left out if there are none.
+  expect surplus.is_empty() == listed.is_empty()
+  if not surplus.is_empty() {
+    expect surplus[3..].map(row => row[0]) == listed + ["Total"]
+    expect surplus[surplus.size - 1][1..].map(pennies_in) == totals
+  }
+}
+
 // That tracing never overflows isn't proved, and the other generated amounts are small.
 test "a statement whose deposits reach the largest total is reported" (drawn: List<(Step, u8)>) {
   var history = Statement.new(), room = Int.max_value(), owed = List.filled(owner_count, 0)
