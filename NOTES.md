@@ -2,12 +2,11 @@
 
 ## Open questions for the owner
 
-1. **Who gets a gain that would take a client above what they're owed?** Say that Ann's 100.00
-   bought shares that are now worth 150.00. Counting her part in place of her stake would have her
-   recover 150.00, but by rule 2 nobody recovers more than they're owed, and the ticket on worth
-   doesn't lift that rule. So her part is shown as 150.00, and her recovery stops at 100.00. The
-   other 50.00 is in nobody's recovery. It could instead be hers, go to the clients who are still
-   short, or go to the firm.
+1. **Should a heading be allowed to run over several lines?** It is, so a stray quote in the header
+   can turn the line below into more headings, if that line lacks a good date or kind and the quote
+   closes in an earlier column. Such a line isn't a good entry, so rule 16 isn't taken to cover it.
+   Any ordinary row below is then refused for its number of cells, but a statement with no other row
+   is reported as empty.
 
 ## Rules that must always hold
 
@@ -39,6 +38,8 @@
     one, whatever the order of the columns.
 17. Names that match by Unicode's default rules for case and accents are one client or one asset.
     The rules for apostrophes and the letter i only ever join more names.
+18. Under each method, a client's recovery and surplus add up exactly to their money in the account
+    and their parts.
 
 ## Other rules
 

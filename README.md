@@ -68,9 +68,10 @@ The name is all that comes before the last `=`. The amount is written as in a st
 counts toward their recovery in place of their stake. The tables of assets gain a column "Worth",
 with each owner's part, and the columns "In assets" stay at cost.
 
-**A recovery never exceeds what the client is owed,** even if an asset has gained. "Worth" still
-shows their whole part, so the recoveries can then add up to less than the clients' money and parts.
-Who gets that surplus is an open question in [NOTES.md](NOTES.md).
+**A recovery never exceeds what the client is owed,** even if an asset has gained. What their
+money in the account and their parts come to above that is their surplus, and who gets it is for the
+court. If any client has one, a table straight after the recoveries lists just those clients, with
+their surplus under each method. The firm has no row there.
 
 The command exits with 1 for a bad statement, 2 for a bad argument or a file that it can't read, and
 3 if it can't write the report. Its time grows with clients times withdrawals and repayments: 1,000
@@ -96,7 +97,8 @@ of each client's payouts was other owners' money, or none under the proportional
 
 Those figures are at cost. To count the assets at their worth, pass a `Worth` for any of them to
 `Valuation.of(history, worths)`, which refuses an asset that's never bought or is given again. Its
-`apply(traced)` returns each asset's `Parts` and each client's recovery under that method.
+`apply(traced)` returns each asset's `Parts`, and each client's recovery and surplus under that
+method. A surplus is an `i128` of pennies, since it can be more than a `Money` holds.
 [examples/library.stet](examples/library.stet) is a whole program that uses the library.
 
 ## What's proved, and what's only tested
@@ -150,7 +152,7 @@ command does that, but the library checks only that the number of assets is the 
   in proportion to that owner's stake, to within a penny. But the stakes are already rounded, so if
   an asset is worth 1,000 times its cost, an odd penny of stake becomes 10.00.
 - With worths, a client recovers their money in the account and their parts, or what they're owed if
-  that's less.
+  that's less. Their recovery and surplus add up exactly to that money and those parts.
 - Giving an asset's cost as its worth changes no recovery, whatever the other assets are worth. With
   every asset at its cost, the recoveries are those without worths.
 

@@ -24,6 +24,15 @@ pub fn render(history: Statement, worths: Valuation? = none) -> Text {
     heading("Recovery: money in the account, and in assets at {basis}")
       + comparison(clients, tracings, valued, has_payouts),
   ]
+
+  surplus_pennies = valued.filter_map(at_worth => at_worth?.surplus_pennies)
+  if surplus_pennies.any(column => column.any(pennies => pennies > 0)) {
+    sections.push(
+      heading("Surplus over what's owed, in nobody's recovery")
+        + surpluses(clients, surplus_pennies)
+    )
+  }
+
   if has_payouts {
     sections.push(heading("Payouts made with other owners' money") + payouts(clients, tracings))
   }
@@ -57,6 +66,20 @@ fn comparison(clients: [Text], tracings: [Tracing], valued: [Valued?], has_payou
   }
 
   sheet.finish()
+}
+
+// Has a column of pennies for each method. They can be too many for a Money, and so for `Totaled`.
+fn surpluses(clients: [Text], columns: [List<i128>]) -> Text {
+  var rows: List<List<Text>> = [["Client"]]
+  for method in Method.all { rows[0].push(method.title) }
+  for at, client in clients {
+    if columns.any(column => column[at] > 0) {
+      rows.push([client] + columns.map(column => wide_figure(column[at])))
+    }
+  }
+
+  rows.push([labels.total] + columns.map(column => wide_figure(column.sum())))
+  table_of(rows, label_count: 1)
 }
 
 // Shows whom the accountants might pursue, by the methods that can say.
@@ -150,6 +173,10 @@ fn for_each_owner(clients: [Text], traced: Tracing, visit: fn(Size, Str, Share))
 fn heading(title: Str) -> Text { "{title}\n{"-".repeat(title.size)}\n" }
 
 fn figure(amount: Money) -> Text { amount.text().with_commas() }
+
+fn wide_figure(pennies: i128) -> Text {
+  "{(pennies / 100).text().with_commas()}.{Int(pennies % 100).zero_pad(2)}"
+}
 
 fn percentage(stake: Money, cost: Money) -> Text {
   all: Percent = 100

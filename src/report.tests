@@ -139,7 +139,7 @@ test "every figure in a report is the traced one, beside the right name" (drawn:
   expect printed.filter(row => not row.is_empty() and not row[0].starts_with("-")) == expected
 }
 
-test "worths change the recoveries and add a column to the assets, and nothing else" (
+test "apart from any surplus, worths only change the recoveries and add a column to the assets" (
   drawn: List<Step>,
   pennies: [u16?; 3],
 ) {
@@ -172,7 +172,12 @@ test "worths change the recoveries and add a column to the assets, and nothing e
     asset_tables += 1
   }
 
-  expect render(history, worths).split_text("\n\n").map(rows_of) == expected
+  var printed = render(history, worths).split_text("\n\n").map(rows_of)
+  if valued.any(found => found.surplus_pennies.any(extra => extra > 0)) {
+    expect printed.remove(2)[0] == [surplus_title]
+  }
+
+  expect printed == expected
 }
 
 const surplus_title = "Surplus over what's owed, in nobody's recovery"
@@ -234,6 +239,26 @@ test "a report shows each client's money and parts as recovery or surplus, whate
     expect surplus[3..].map(row => row[0]) == listed + ["Total"]
     expect surplus[surplus.size - 1][1..].map(pennies_in) == totals
   }
+}
+
+test "a surplus and its total are exact, even when they're more than any amount" {
+  history = statement_of([
+    (:client_deposit("Ann"), 3),
+    (:client_deposit("Bo"), 1),
+    (:purchase("A"), 1),
+    (:purchase("B"), 1),
+    (:purchase("C"), 1),
+    (:purchase("D"), 1),
+  ])
+
+  most = Money.units(Int.max_value())
+  given = history.assets().map(asset => valuation.Worth { asset, amount: most })
+  rows = rows_of(render(history, Valuation.of(history, given)).split_text("\n\n")[2])
+  expect rows[3..].map(row => row[..2].join(" ")) == [
+    "Ann 276,701,161,105,643,271.21",
+    "Bo 92,233,720,368,547,757.07",
+    "Total 368,934,881,474,191,028.28",
+  ]
 }
 
 // That tracing never overflows isn't proved, and the other generated amounts are small.

@@ -69,9 +69,10 @@ pub fn Valuation.of(history: Statement, given: [Worth]) -> Valuation fails BadWo
 pub data Parts { clients: List<Amount>, firm: Amount }
 
 // One method's results with the assets at their worth. `assets` is in the order of the statement's
-// `assets()`, and `recoveries` is in the order of its `clients()`. A recovery stops at what the
-// client is owed, even if their parts come to more.
-pub data Valued { assets: List<Parts>, recoveries: List<Amount> }
+// `assets()`, and the others are in the order of its `clients()`. A recovery stops at what the
+// client is owed, and any more is their surplus. That's in pennies, since worths aren't limited by
+// the deposits, and together they may not fit in an amount.
+pub data Valued { assets: List<Parts>, recoveries: List<Amount>, surplus_pennies: List<i128> }
 
 // `traced` has to come from the same statement as the valuation.
 pub fn Valuation.apply(self, traced: Tracing) -> Valued {
@@ -91,9 +92,21 @@ pub fn Valuation.apply(self, traced: Tracing) -> Valued {
     share.in_account <= result.recoveries[at] <= share.paid_in - share.paid_out
   }
 
+  // No penny of a client's drops out: what they don't recover is their surplus.
+  claim result.surplus_pennies.size == traced.clients.size
+  claim every at, share in traced.clients {
+    result.surplus_pennies[at] >= 0
+      and result.recoveries[at].units + result.surplus_pennies[at]
+        == (share.in_account + result.assets.sum(parts => parts.clients[at])).units
+  }
+
   assets = List.filled_by(@worths.size, asset => divide(@worths[asset], traced, asset))
-  recoveries = List.filled_by(traced.clients.size, at => recovery(traced.clients[at], assets, at))
-  Valued { assets, recoveries }
+  settled = List.filled_by(traced.clients.size, at => settle(traced.clients[at], assets, at))
+  Valued {
+    assets,
+    recoveries: settled.map(((recovery, _)) => recovery),
+    surplus_pennies: settled.map(((_, surplus)) => surplus),
+  }
 }
 
 // The parts add up exactly to the asset's worth, and each is in proportion to its owner's stake.
@@ -136,14 +149,18 @@ fn divide(given: Amount?, traced: Tracing, asset: Size) -> Parts {
   Parts { clients: copy parts[1..], firm: parts[firm] }
 }
 
-// An asset can be worth more than it cost, but nobody recovers more than they're owed.
-fn recovery(share: Share, assets: [Parts], client: Size) -> Amount {
-  claim result == min(share.in_account + assets.sum(parts => parts.clients[client]), share.owed())
+// Returns the client's recovery, and the pennies of their surplus. An asset can be worth more than
+// it cost, but nobody recovers more than they're owed.
+fn settle(share: Share, assets: [Parts], client: Size) -> (Amount, i128) {
+  spec theirs = share.in_account + assets.sum(parts => parts.clients[client])
 
-  // Worths aren't limited by the deposits, so together they may not fit in an amount.
+  claim result.0 == min(theirs, share.owed())
+  claim result.0.units + result.1 == theirs.units
+
   var pennies = i128(share.in_account.units)
   for parts in assets { pennies += parts.clients[client].units }
-  Money.units(Int(min(pennies, share.owed().units)))
+  recovered = min(pennies, share.owed().units)
+  (Money.units(Int(recovered)), pennies - recovered)
 }
 
 // Giving any of the assets their costs as their worths changes no recovery, whatever the others are

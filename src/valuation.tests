@@ -43,6 +43,7 @@ test "a client's part counts in place of their stake, and other assets stay at c
   expect valued(history, :rolling, worths_of([("Yacht", 120)])) == Valued {
     assets: [Parts { clients: [30, 90], firm: 0 }, Parts { clients: [10, 30], firm: 0 }],
     recoveries: [80, 240],
+    surplus_pennies: [0, 0],
   }
 }
 
@@ -65,8 +66,11 @@ test "a gain makes up for spent money, but nobody recovers more than they're owe
     (:payout("Ann"), 10),
   ])
 
-  expect valued(history, :fifo, worths_of([("Shares", 360)]))
-    == Valued { assets: [Parts { clients: [270, 60, 30], firm: 0 }], recoveries: [90, 60, 10] }
+  expect valued(history, :fifo, worths_of([("Shares", 360)])) == Valued {
+    assets: [Parts { clients: [270, 60, 30], firm: 0 }],
+    recoveries: [90, 60, 10],
+    surplus_pennies: [18000, 0, 2000],
+  }
 }
 
 test "the largest worths don't overflow, even together" {
@@ -74,7 +78,7 @@ test "the largest worths don't overflow, even together" {
   history = statement_of([(ann, most), (:purchase("Yacht"), most - 0.01), (:purchase("Car"), 0.01)])
   whole = Parts { clients: [most], firm: 0 }
   expect valued(history, each(Method.all), worths_of([("Yacht", most), ("Car", most)]))
-    == Valued { assets: [whole, whole], recoveries: [most] }
+    == Valued { assets: [whole, whole], recoveries: [most], surplus_pennies: [most.units] }
 }
 
 // The cost comes from the statement, and not from the stakes.
@@ -118,6 +122,7 @@ test "the parts and recoveries match a plain model" (
 
   for at, share in traced.clients {
     expect found.recoveries[at].units == min(held[at], (share.paid_in - share.paid_out).units)
+    expect found.surplus_pennies[at] == max(held[at] - (share.paid_in - share.paid_out).units, 0)
   }
 }
 

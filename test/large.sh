@@ -61,7 +61,7 @@ done
 
 # Under each method, an asset's parts add up to its worth, and nobody recovers more than they paid.
 tr -d ',.' < valued.txt | awk -v assets="$(($# / 2))" '
-  /^Client / { recoveries = 1; next }
+  /^Client +Paid in / { recoveries = 1; next }
   /^Total / { recoveries = 0 }
   recoveries && ($3 > $2 || $4 > $2 || $5 > $2) { print "this is more than is owed: " $0; exit 1 }
   /^Asset / { table++ }
@@ -73,4 +73,17 @@ tr -d ',.' < valued.txt | awk -v assets="$(($# / 2))" '
       checked++
     }
     if (checked == 0 || checked != 3 * assets) exit 1
+  }'
+
+# Under each method, a client's recovery and surplus add up to their money in the account and parts.
+tr -d ',.' < valued.txt | awk '
+  /^(Recovery|Surplus)/ { table = "shown" }
+  /^Surplus/ { has_surplus = 1 }
+  /^Owner / { table = "owners"; method++ }
+  /^client/ && table == "shown" { for (m = 1; m <= 3; m++) gap[m " " $1] += $(NF - 3 + m) }
+  /^client/ && table == "owners" { gap[method " " $1] -= $3 }
+  /^asset/ && $2 ~ /^client/ { gap[method " " $2] -= $NF }
+  END {
+    for (key in gap) if (gap[key] != 0) { print "money has dropped out for " key; exit 1 }
+    if (!has_surplus) { print "nobody has a surplus to check"; exit 1 }
   }'
