@@ -40,6 +40,8 @@
     The rules for apostrophes and the letter i only ever join more names.
 18. Under each method, a client's recovery and surplus add up exactly to their money in the account
     and their parts.
+19. The time for a payout that the client's own money covers doesn't grow with the other owners'
+    deposits.
 
 ## Other rules
 

@@ -80,6 +80,9 @@ minute. The report and its memory grow with clients times assets: 5,000 clients 
 make 110 MB of report, and need 730 MB. If every client has a stake in every asset, that's 690 MB of
 report and 2.8 GB. `--worth` can take about half as much time and memory again.
 
+Payouts that the clients' own money covers take time in step with the statement: 200,000 clients who
+each deposit and are paid take about a second, and twice as many take twice as long.
+
 A payout that the client's own money doesn't cover counts as a withdrawal for each asset that it
 reaches, and one for spent money. With 2,000 clients, 100,000 entries and payouts as common as
 deposits, five assets take 2 to 8 seconds. Fifty take from 7 seconds, if few clients hold money at

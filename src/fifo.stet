@@ -1,13 +1,14 @@
 // First in, first out (the rule in Clayton's Case): the oldest money leaves first.
 import ./fund { Fund }
 import ./ledger { Ledger, destination_at }
+import ./lot_index { LotIndex }
 import ./money { Amount, Money }
 import ./payouts { halves_make_a_payout, has_taken_over, is_payout, take_over_next }
 import ./pro_rata { Series }
 import ./queue {
-  Lot, has_none_before, is_charged_in_turn, is_drawn_from, is_in_order, is_payout_in_turn,
-  is_queue_of, is_reached_in_turn, is_remnant_of, is_tail_but_for, is_tail_of,
-  is_taken_over_in_turn, losing_oldest, take_oldest, take_turn,
+  Lot, is_charged_in_turn, is_drawn_from, is_in_order, is_indexed, is_payout_in_turn, is_queue_of,
+  is_reached_in_turn, is_remnant_of, is_tail_but_for, is_tail_of, is_taken_over_in_turn,
+  losing_oldest, take_oldest, take_turn,
 }
 import ./rules { accounts_for, keeps_each_ceiling, keeps_newest_deposits }
 import ./statement { Destination, Movement, balance_after }
@@ -28,9 +29,7 @@ pub fn follow(movements: [Movement], owner_count: Size, asset_count: Size) -> Le
   // All the repayments share a series, so that the odd penny of each doesn't fall the same way.
   var series = Series.new(owner_count)
 
-  // A client's payout picks up the search for their money where their last one left off. Both of
-  // these count from the first lot that ever came in.
-  var arrived = 0, searched = List.filled(owner_count, 0)
+  var index = LotIndex.new(owner_count)
   for at, movement in movements {
     // The claims hold of the statement so far, and the queue agrees with both it and the books.
     invariant accounts_for(books, movements[..at])
@@ -39,9 +38,7 @@ pub fn follow(movements: [Movement], owner_count: Size, asset_count: Size) -> Le
     invariant is_queue_of(lots.items(), books)
     invariant is_in_order(lots.items(), movements[..at])
     invariant is_reached_in_turn(books, lots.items(), movements[..at])
-    invariant arrived >= lots.size and every owner, count in searched {
-      count <= arrived and has_none_before(lots.items(), owner, count - (arrived - lots.size))
-    }
+    invariant is_indexed(lots.items(), index) and index.owner_count() == owner_count
 
     spec before = books
     spec queued = lots.items()
@@ -49,17 +46,16 @@ pub fn follow(movements: [Movement], owner_count: Size, asset_count: Size) -> Le
       :deposit(owner, amount) => {
         books.deposit(owner, amount)
         lots.push_back(:deposit(owner, amount))
+        index.add_deposit(owner)
       }
-      :repayment(amount) => lots.push_back(:repayment(Fund.new(books.repay(amount))))
+      :repayment(amount) => {
+        lots.push_back(:repayment(Fund.new(books.repay(amount))))
+        index.add_repayment()
+      }
       :withdrawal(to, amount) => withdraw(edit books, edit lots, edit series, to, amount)
-      :payout(client, amount) => {
-        gone = arrived - lots.size
-        from = max(searched[client] - gone, 0)
-        searched[client] = gone + pay_out(edit books, edit lots, edit series, client, amount, from)
-      }
+      :payout(client, amount) =>
+        pay_out(edit books, edit lots, edit index, edit series, client, amount)
     }
-
-    if movement is :deposit(_, _) | :repayment(_) { arrived += 1 }
 
     // This movement was one more allowed step.
     proof reach_next(before, books, movements, at, :any_holder)
@@ -69,18 +65,16 @@ pub fn follow(movements: [Movement], owner_count: Size, asset_count: Size) -> Le
   books
 }
 
-// The client has no money ahead of the lot at `from`. Returns where their next payout can start to
-// look, as a position in the queue as it was before this one.
 fn pay_out(
   edit books: Ledger,
   edit lots: Deque<Lot>,
+  edit index: LotIndex,
   edit series: Series,
   client: Size,
   amount: Amount,
-  from: Size,
-) -> Size {
+) {
   proved require is_queue_of(lots.items(), books)
-  proved require from <= lots.size, has_none_before(lots.items(), client, from)
+  proved require is_indexed(lots.items(), index), index.owner_count() == books.shares.size
   spec before = old books
   spec queued = (old lots).items()
 
@@ -88,11 +82,10 @@ fn pay_out(
   claim is_payout_in_turn(before, books, queued, lots.items(), client, amount)
   claim is_queue_of(lots.items(), books) and is_remnant_of(lots.items(), queued)
   claim is_tail_but_for(lots.items(), queued, client, amount)
-  claim result <= queued.size
-  claim has_none_before(lots.items(), client, result - (queued.size - lots.size))
+  claim is_indexed(lots.items(), index) and index.owner_count() == books.shares.size
 
   own = min(amount, books.shares[client].in_account)
-  next = take_oldest(edit lots, client, own, from)
+  take_oldest(edit lots, edit index, client, own)
   losses = books.pay_out(client, amount)
   spec paid = books
   spec left = lots.items()
@@ -102,7 +95,6 @@ fn pay_out(
 
   // The client has been paid, and the others have now taken over what they gave up.
   proof halves_make_a_payout(before, paid, books, client, amount, losses)
-  next
 }
 
 fn take_over(edit books: Ledger, edit lots: Deque<Lot>, edit series: Series, losses: [Amount]) {

@@ -1,6 +1,7 @@
 // The money in the account as a queue, oldest first, and the terms that say it has kept its order.
 import ./fund { Fund }
 import ./ledger { Ledger, position }
+import ./lot_index { LotIndex }
 import ./money { Amount, Money }
 import ./payouts { is_half_paid }
 import ./pro_rata { is_proportional }
@@ -37,26 +38,26 @@ fn Lot.take_own(edit self, owner: Size, limit: Amount) -> Amount {
   }
 }
 
-// Takes an owner's oldest money, and leaves every lot in its place, even one that's emptied. They
-// have nothing ahead of the lot at `from`, and will have nothing ahead of the one that's returned.
-pub fn take_oldest(edit lots: Deque<Lot>, owner: Size, amount: Amount, from: Size) -> Size {
-  proved require from <= lots.size, has_none_before(lots.items(), owner, from)
+// Takes an owner's oldest money, and leaves every lot in its place, even one that's emptied.
+pub fn take_oldest(edit lots: Deque<Lot>, edit index: LotIndex, owner: Size, amount: Amount) {
+  proved require is_indexed(lots.items(), index), owner < index.owner_count()
   spec before = (old lots).items()
 
   claim has_lost_oldest(lots.items(), before, owner, amount)
-  claim result <= lots.size and has_none_before(lots.items(), owner, result)
+  claim is_indexed(lots.items(), index) and index.owner_count() == (old index).owner_count()
 
-  var at = from, unpaid = amount
+  gone = index.lot_count - lots.size
+  var unpaid = amount
   while unpaid > 0 {
-    invariant has_none_before(lots.items(), owner, at)
-    invariant every i in at + 1..lots.size { lots[i] == before[i] }
-    invariant held(lots.items(), owner) == held(before, owner) - (amount - unpaid)
+    invariant index.lot_count == gone + lots.size
+      and index.owner_count() == (old index).owner_count()
+    invariant is_indexed(lots.items(), index)
+    invariant has_lost_oldest(lots.items(), before, owner, amount - unpaid)
 
-    unpaid -= lots[at].take_own(owner, unpaid)
-    if unpaid > 0 { at += 1 }
+    number = index.oldest(owner)
+    if number >= gone { unpaid -= lots[number - gone].take_own(owner, unpaid) }
+    if unpaid > 0 { index.pass(owner, number) }
   }
-
-  at
 }
 
 pub spec fn Lot.total(self) -> Money {
@@ -111,6 +112,14 @@ pub spec fn Lot.is_same_but_for(self, before: Lot, owner: Int) -> Bool {
       (:repayment(_), :repayment(_)) => true
       else => false
     }
+}
+
+// The index leads to all of each owner's money.
+pub spec fn is_indexed(lots: [Lot], index: LotIndex) -> Bool {
+  gone = index.lot_count - lots.size
+  gone >= 0 and every i, lot in lots {
+    every owner in 0..index.owner_count() { lot.held(owner) == 0 or index.lists(owner, gone + i) }
+  }
 }
 
 // The owner has no money in the first `count` lots.

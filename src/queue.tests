@@ -12,12 +12,20 @@ test "an owner's oldest money is taken first, and other money keeps its place" {
     :deposit(ann, 40),
   ])
 
-  expect take_oldest(edit lots, ann, 45, from: 0) == 3
-  expect lots.map(lot => lot.amount()) == [10, 0, 12, 9, 40]
+  // A deposit of Ann's and a repayment have already left the queue.
+  var index = LotIndex.new(owner_count: 3)
+  index.add_deposit(ann)
+  index.add_repayment()
+  for lot in lots {
+    if lot is :deposit(owner, _) { index.add_deposit(owner) } else { index.add_repayment() }
+  }
 
-  expect take_oldest(edit lots, ann, 6, from: 3) == 4
-  expect lots.map(lot => lot.amount()) == [10, 0, 12, 4, 39]
+  take_oldest(edit lots, edit index, ann, 45)
+  expect lots.map(lot => lot.amount()) == [10, 0, 12, 9, 40] and index.oldest(ann) == 2 + 3
 
-  expect take_oldest(edit lots, bo, 20, from: 0) == 3
-  expect lots.map(lot => lot.amount()) == [0, 0, 5, 1, 39]
+  take_oldest(edit lots, edit index, ann, 6)
+  expect lots.map(lot => lot.amount()) == [10, 0, 12, 4, 39] and index.oldest(ann) == 2 + 4
+
+  take_oldest(edit lots, edit index, bo, 20)
+  expect lots.map(lot => lot.amount()) == [0, 0, 5, 1, 39] and index.oldest(bo) == 2 + 3
 }
