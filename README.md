@@ -169,14 +169,15 @@ These are only tested, by worked examples and against plain models on generated 
 - Which spellings of a name match.
 - Reading the CSV and the value of `--worth`. Just two steps are proved: a row that isn't blank adds
   an entry or is refused, and a column is found only if exactly one heading names it. Finding the
-  rows, passing every one to that step, and reading their cells are only tested.
+  rows, noticing stray quotes, passing every row to that step, and reading their cells are only
+  tested.
 - Which reason a refused entry or worth is given, and what its message shows.
-- The report: that each figure is in the right row and column, its totals and percentages, and that
-  it's at cost without `--worth`.
+- The report: that each figure is in the right row and column, its totals and percentages, who's
+  listed with a surplus, and that it's at cost without `--worth`.
 - That rounding doesn't build up over a long run of payouts, and of withdrawals that go to spent
   money and a few assets. Those tests hold each figure within two pennies of its exact value under
   the rolling method, and four under the proportional. First in, first out is tested to match
-  rolling while the account holds just one repayment. The next section says where rounding can build
+  rolling while the account holds just one repayment. The last section says where rounding can build
   up.
 
 The proofs say that an answer keeps these rules, but not that the program always reaches an answer.
@@ -184,10 +185,28 @@ They rely on three things that are checked on every call, and tested up to the l
 owner is overdrawn, no sum overflows, and a withdrawal's odd pennies are all charged, so that its
 parts add up. A fault in any of those would stop the program.
 
+## Limits
+
+The report gives no warning of any of these.
+
+- Accents count, so `José` and `JOSE` are two clients. So are `Νίκος` and `ΝΙΚΟΣ`, though Greek
+  drops its accents in capitals.
+- `ß` matches `ss`, so `Weiß` and `Weiss` are one client, even if they're two people.
+- Other names that only look alike are two clients, as when one has a letter of another alphabet, or
+  ends in a blank Braille cell.
+- A name that's written right to left, as in Hebrew, can reverse the order of its row's figures in a
+  viewer that follows Unicode's rules for direction.
+- An unquoted comma in an amount passes if the row also lacks its last cell. Under the header
+  `date,kind,name,amount,note`, a row that ends `Ann,1,250.00` is for 1.00.
+- A file that's cut short can pass, at the end of a line or inside a row's last cell. There's no
+  closing balance to check it against.
+- A repayment buys the clients' stakes at cost. So if the asset has gained and the repaid money is
+  lost again, the firm has the gain while a client is short.
+
 ## Where rounding can build up
 
 Everyone holds whole pennies after every entry, so rounding can add up, by under a penny at a time.
-Three ways are known:
+Four ways are known:
 
 - A repayment is rounded by itself. If Ann has lost 600.00 and Bo 400.00, a hundred repayments of
   0.01 all go to Ann, except under the proportional method. With 200 clients and 120 repayments of
@@ -198,6 +217,8 @@ Three ways are known:
 - If the same amounts repeat and keep buying new assets, rounding in those can shift the spent
   money, and so a recovery, even in a full account. Charging each withdrawal to within a penny
   leaves no room to correct it. In one test it reaches 0.32 after 5,000 entries.
+- If the same small payout repeats, so can its rounding in "Payouts made with other owners' money".
+  After 300 payouts of 0.09, rolling has shown 9.00 where the exact figure is 9.64.
 
 First in, first out rounds what's taken from a repayment as rolling does what's taken from the
 account. So it can build up there too, as when one repayment after another is used up for different
