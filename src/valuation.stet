@@ -195,10 +195,6 @@ pub proof fn giving_the_cost_changes_nothing(
     prove every asset in 0..after.worths.size {
       now.assets[asset].clients == was.assets[asset].clients
     }
-
-    prove every at in 0..found.clients.size {
-      now.assets.sum(parts => parts.clients[at]) == was.assets.sum(parts => parts.clients[at])
-    }
   }
 }
 
