@@ -38,12 +38,12 @@ asset. `'`, `‘` and `’` count as one character, so `O'Neil` is `O’Neil`, b
 `İ` and `ı` count as one letter, so `Yılmaz` is `YILMAZ`, and also `Yilmaz`.
 
 A quoted note can run over several lines, so two stray quotes make one note of all that's between
-them. So a row that runs over several lines is refused if the commas inside its cells are enough for
-another row: with five columns, that's four or more. **This refuses a few real notes too,** such as
-a long address, and the mend is to put the note on one line. Type each entry on its own line with
-all its cells. Otherwise stray quotes can still lose or change an entry with no warning, when they
-join it to a line that's short of cells. They can also turn a line that lacks a good date or kind
-into more headings, though any ordinary row below it is then refused.
+them. To catch that, a row that runs over several lines is refused if the commas inside its cells
+are enough for another row: with five columns, that's four or more. **This refuses a few real notes
+too,** such as a long address, so put such a note on one line. Type each entry on its own line with
+all its cells, since stray quotes can still lose or change an entry, with no warning, if a line that
+they join is short of cells. They can also turn a line that lacks a good date or kind into more
+headings, though any ordinary row below it is then refused.
 
 | kind | name | What it is |
 |-|-|-|
