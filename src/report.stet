@@ -1,9 +1,9 @@
 // Lays out the three methods' results for an accountant to read.
-import unicode { Align }
 import ./labels
 import ./ledger { Share }
 import ./money { Amount, Money }
 import ./statement { Statement, firm }
+import ./tables { Totaled, figure, heading }
 import ./tracing { Method, Tracing }
 import ./valuation { Valuation, Valued }
 
@@ -20,7 +20,7 @@ pub fn render(history: Statement, worths: Valuation? = none) -> Text {
   has_payouts = history.movements.any(movement => movement is :payout(_, _))
 
   var sections: List<Text> = [
-    "Remaining in the account: {figure(history.balance)}\n",
+    "Remaining in the account: {figure(history.balance.units)}\n",
     heading("Recovery: money in the account, and in assets at {basis}")
       + comparison(clients, tracings, valued, has_payouts),
   ]
@@ -54,32 +54,29 @@ fn comparison(clients: [Text], tracings: [Tracing], valued: [Valued?], has_payou
   var sheet = Totaled.new("Client", titles)
   for at, client in clients {
     // What a client paid in and was paid is the same under every method.
-    var amounts = payments(tracings[0].clients[at], has_payouts)
+    var pennies = payments(tracings[0].clients[at], has_payouts)
     for column, traced in tracings {
-      amounts.push(match valued[column] {
-        some(at_worth) => at_worth.recoveries[at]
-        none => traced.clients[at].recovery()
+      pennies.push(match valued[column] {
+        some(at_worth) => at_worth.recoveries[at].units
+        none => traced.clients[at].recovery().units
       })
     }
 
-    sheet.add(client, amounts)
+    sheet.add(client, pennies)
   }
 
   sheet.finish()
 }
 
-// Has a column of pennies for each method. They can be too many for a Money, and so for `Totaled`.
+// Has a column of pennies for each method.
 fn surpluses(clients: [Text], columns: [List<i128>]) -> Text {
-  var rows: List<List<Text>> = [["Client"]]
-  for method in Method.all { rows[0].push(method.title) }
+  var sheet = Totaled.new("Client", Method.all.map(method => copy method.title))
   for at, client in clients {
-    if columns.any(column => column[at] > 0) {
-      rows.push([client] + columns.map(column => wide_figure(column[at])))
-    }
+    pennies = columns.map(column => column[at])
+    if pennies.any(surplus => surplus > 0) { sheet.add(client, pennies) }
   }
 
-  rows.push([labels.total] + columns.map(column => wide_figure(column.sum())))
-  table_of(rows, label_count: 1)
+  sheet.finish()
 }
 
 // Shows whom the accountants might pursue, by the methods that can say.
@@ -94,9 +91,9 @@ fn payouts(clients: [Text], tracings: [Tracing]) -> Text {
 
   var sheet = Totaled.new("Client", titles)
   for at, client in clients {
-    var amounts: List<Money> = [tracings[0].clients[at].paid_out]
-    for column in columns { amounts.push(column[at]) }
-    if amounts[0] > 0 { sheet.add(client, amounts) }
+    var pennies: List<i128> = [tracings[0].clients[at].paid_out.units]
+    for column in columns { pennies.push(column[at].units) }
+    if pennies[0] > 0 { sheet.add(client, pennies) }
   }
 
   sheet.finish()
@@ -108,7 +105,8 @@ fn whereabouts(clients: [Text], traced: Tracing, has_payouts: Bool) -> Text {
   for_each_owner(clients, traced, (_, owner, share) => {
     sheet.add(
       owner,
-      payments(share, has_payouts) + [share.in_account, share.in_assets(), share.spent],
+      payments(share, has_payouts)
+        + [share.in_account.units, share.in_assets().units, share.spent.units],
     )
   })
 
@@ -119,27 +117,8 @@ fn payment_titles(has_payouts: Bool) -> List<Text> {
   if has_payouts { ["Paid in", "Paid out"] } else { ["Paid in"] }
 }
 
-fn payments(share: Share, has_payouts: Bool) -> List<Money> {
-  if has_payouts { [share.paid_in, share.paid_out] } else { [share.paid_in] }
-}
-
-// A table of figures that ends with each column's total.
-type Totaled { rows: List<List<Text>>, totals: List<Money> }
-
-fn Totaled.new(label_title: Str, titles: [Text]) -> Totaled {
-  var top: List<Text> = [label_title]
-  top.extend(titles)
-  Totaled { rows: [top], totals: List.filled(titles.size, 0) }
-}
-
-fn Totaled.add(edit self, label: Str, amounts: [Money]) {
-  @rows.push(row(label, amounts))
-  for column, amount in amounts { @totals[column] += amount }
-}
-
-fn Totaled.finish(edit self) -> Text {
-  @rows.push(row(labels.total, @totals))
-  table_of(@rows, label_count: 1)
+fn payments(share: Share, has_payouts: Bool) -> List<i128> {
+  if has_payouts { [share.paid_in.units, share.paid_out.units] } else { [share.paid_in.units] }
 }
 
 fn asset_owners(assets: [Text], clients: [Text], traced: Tracing, valued: Valued?) -> Text {
@@ -150,10 +129,11 @@ fn asset_owners(assets: [Text], clients: [Text], traced: Tracing, valued: Valued
     for_each_owner(clients, traced, (number, owner, share) => {
       stake = share.stakes[at]
       if stake > 0 {
-        var cells: List<Text> = [asset, owner, figure(stake), percentage(stake, cost)]
+        var cells: List<Text> = [asset, owner, figure(stake.units), percentage(stake, cost)]
         if valued is some(at_worth) {
           parts = at_worth.assets[at]
-          cells.push(figure(if number == firm { parts.firm } else { parts.clients[number - 1] }))
+          part = if number == firm { parts.firm } else { parts.clients[number - 1] }
+          cells.push(figure(part.units))
         }
 
         rows.push(cells)
@@ -161,7 +141,7 @@ fn asset_owners(assets: [Text], clients: [Text], traced: Tracing, valued: Valued
     })
   }
 
-  table_of(rows, label_count: 2)
+  tables.aligned(rows, label_count: 2)
 }
 
 // Visits the clients, and then the firm if it paid anything in, each with their number as an owner.
@@ -170,30 +150,9 @@ fn for_each_owner(clients: [Text], traced: Tracing, visit: fn(Size, Str, Share))
   if traced.firm.paid_in > 0 { visit(firm, labels.the_firm, traced.firm) }
 }
 
-fn heading(title: Str) -> Text { "{title}\n{"-".repeat(title.size)}\n" }
-
-fn figure(amount: Money) -> Text { amount.text().with_commas() }
-
-fn wide_figure(pennies: i128) -> Text {
-  "{(pennies / 100).text().with_commas()}.{Int(pennies % 100).zero_pad(2)}"
-}
-
 fn percentage(stake: Money, cost: Money) -> Text {
   all: Percent = 100
   percent =
     all.mul_div(stake.units, cost.units, :half_even) else panic("a stake is part of the cost")
   "{percent}%"
-}
-
-fn row(label: Str, amounts: [Money]) -> List<Text> {
-  var cells: List<Text> = [label]
-  for amount in amounts { cells.push(figure(amount)) }
-  cells
-}
-
-// Aligns the leading labels to the left, and the figures to the right.
-fn table_of(rows: [List<Text>], label_count: Size) -> Text {
-  alignments =
-    List.filled_by(rows[0].size, at => if at < label_count { Align.left } else { Align.right })
-  unicode.format_table(rows, alignments)
 }

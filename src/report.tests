@@ -1,3 +1,4 @@
+import unicode
 import ./generated { Step, affordable, history_of, owner_count, some_worths }
 import ./helpers { entry, statement_of }
 
