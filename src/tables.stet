@@ -25,18 +25,21 @@ pub fn Totaled.new(label_title: Str, titles: [Text]) -> Totaled {
   Totaled { rows: [top], totals: List.filled(titles.size, 0) }
 }
 
-pub fn Totaled.add(edit self, label: Str, figures: [i128]) {
-  @rows.push(row(label, figures))
-  for column, pennies in figures { @totals[column] += pennies }
+pub fn Totaled.start_row(edit self, label: Str) {
+  var cells = List<Text>()
+  cells.reserve(1 + @totals.size)
+  cells.push(label)
+  @rows.push(cells)
+}
+
+// Adds the next figure to the row that was last started.
+pub fn Totaled.add(edit self, pennies: i128) {
+  edit cells = @rows[@rows.size - 1]
+  @totals[cells.size - 1] += pennies
+  cells.push(figure(pennies))
 }
 
 pub fn Totaled.finish(edit self) -> Text {
-  @rows.push(row(labels.total, @totals))
+  @rows.push([labels.total] + @totals.map(figure))
   aligned(@rows, label_count: 1)
-}
-
-fn row(label: Str, figures: [i128]) -> List<Text> {
-  var cells: List<Text> = [label]
-  for pennies in figures { cells.push(figure(pennies)) }
-  cells
 }
