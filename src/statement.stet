@@ -44,6 +44,15 @@ pub Refusal is Shown {
 // deposits.
 pub const firm = 0
 
+// The owner number of the client who has this position in a statement's `clients()`.
+fn owner_at(position: Size) -> Size {
+  claim position_of(result) == position
+
+  firm + 1 + position
+}
+
+spec fn position_of(owner: Int) -> Int { owner - 1 }
+
 // Where a withdrawal went. Assets are numbered from 0, in the order of their first purchases.
 pub type Destination = spent | asset(Size)
 
@@ -104,7 +113,7 @@ pub type Statement {
   pub readonly movements: List<Movement> = [],
   pub readonly balance: Amount = 0,
   total_paid_in: Amount = 0,
-  owed: List<Amount> = [],  // to each client, in the order of their names
+  owed: List<Amount> = [0],  // by owner number, so the first is the firm's own deposits
   last_date: time.Date? = none,
   client_register: Register = Register {},
   asset_register: Register = Register {},
@@ -115,18 +124,22 @@ pub type Statement {
     :withdrawal(_, _) | :payout(_, _) => 0
   })
 
-  claim @owed.size == @client_register.names.size
-  claim every at, owed in @owed { owed == owed_to(@movements, at + 1) }
+  claim @owed.size == @client_register.names.size + 1
+  claim every owner, owed in @owed { owed == owed_to(@movements, owner) }
 
   // No money belongs to a client or an asset that isn't listed.
   claim every movement in @movements {
-    match movement {
-      :deposit(owner, _) => owner <= @client_register.names.size
-      :withdrawal(:asset(asset), _) => asset < @asset_register.names.size
-      :payout(client, _) => firm < client <= @client_register.names.size
-      else => true
-    }
+    has_known_numbers(movement, @client_register.names.size, @asset_register.names.size)
   }
+
+spec fn has_known_numbers(movement: Movement, client_count: Int, asset_count: Int) -> Bool {
+  match movement {
+    :deposit(owner, _) => owner <= client_count
+    :withdrawal(:asset(asset), _) => asset < asset_count
+    :payout(client, _) => firm < client <= client_count
+    else => true
+  }
+}
 
 // What a bank would say is left.
 pub spec fn balance_after(movements: [Movement]) -> Money {
@@ -136,11 +149,11 @@ pub spec fn balance_after(movements: [Movement]) -> Money {
   })
 }
 
-// A client's deposits, less their payouts.
-pub spec fn owed_to(movements: [Movement], client: Int) -> Money {
+// An owner's deposits, less their payouts.
+pub spec fn owed_to(movements: [Movement], owner: Int) -> Money {
   movements.sum(movement => match movement {
-    :deposit(payer, amount) if payer == client => amount
-    :payout(payee, amount) if payee == client => -amount
+    :deposit(payer, amount) if payer == owner => amount
+    :payout(payee, amount) if payee == owner => -amount
     else => 0
   })
 }
@@ -182,9 +195,9 @@ pub fn Statement.add(edit self, entry: Entry) fails Refusal {
   claim if succeeds {
     match (entry.kind, @movements[@movements.size - 1]) {
       (:client_deposit(name), :deposit(owner, _)) =>
-        is_listed_at(@clients(), (old self).clients(), owner - 1, name)
-      (:payout(name), :payout(owner, _)) =>
-        @clients() == (old self).clients() and is_listed_at(@clients(), @clients(), owner - 1, name)
+        is_listed_at(@clients(), (old self).clients(), position_of(owner), name)
+      (:payout(name), :payout(owner, _)) => @clients() == (old self).clients()
+        and is_listed_at(@clients(), @clients(), position_of(owner), name)
       else => @clients() == (old self).clients()
     }
   }
@@ -201,47 +214,79 @@ pub fn Statement.add(edit self, entry: Entry) fails Refusal {
   amount: Amount = entry.amount
   if @last_date is some(previous) and entry.date < previous { fail :out_of_order(previous) }
 
-  // This comes first, so that a payout which also overdraws is told what's owed.
-  if entry.kind is :payout(client) {
-    owed = @owed[@payee(client) - 1]
-    if amount > owed { fail :overpaid(owed) }
-  }
-
-  var balance = @balance, total_paid_in = @total_paid_in
-  if entry.kind.is_outgoing() {
-    if amount > balance { fail :overdrawn(balance) }
-    balance -= amount
-  } else {
-    // No sum that tracing makes is larger than this one.
-    total_paid_in = total_paid_in.checked_add(amount) else fail :too_large
-    balance += amount
-  }
-
-  movement: Movement = match entry.kind {
-    :client_deposit(client) => :deposit(@client_register.number(client) + 1, amount)
-    :firm_deposit => :deposit(firm, amount)
-    :repayment => :repayment(amount)
-    :withdrawal => :withdrawal(:spent, amount)
-    :purchase(asset) => :withdrawal(:asset(@asset_register.number(asset)), amount)
-    :payout(client) => :payout(@payee(client), amount)
-  }
-
-  @owed.grow_to(@client_register.names.size, 0)
-  match movement {
-    :deposit(owner, _) if owner != firm => @owed[owner - 1] += amount
-    :payout(client, _) => @owed[client - 1] -= amount
-    else => {}
-  }
-
-  @movements.push(movement)
-  @balance = balance
-  @total_paid_in = total_paid_in
+  movement = @admit(entry.kind, amount)
+  @record(movement)
   @last_date = entry.date
 }
 
-fn Statement.payee(self, client: Str) -> Size fails Refusal {
-  at = @client_register.find(client) else fail :unknown_client
-  at + 1
+// Returns the movement for an entry, and lists its name if that's new. Listing comes after every
+// check, so that a refused entry changes nothing.
+fn Statement.admit(edit self, kind: Kind, amount: Amount) -> Movement fails Refusal {
+  match kind {
+    :client_deposit(name) => {
+      @check_can_come_in(amount)
+      client = owner_at(@client_register.number(name))
+      if client == @owed.size { @owed.push(0) }
+      :deposit(client, amount)
+    }
+    :firm_deposit => {
+      @check_can_come_in(amount)
+      :deposit(firm, amount)
+    }
+    :repayment => {
+      @check_can_come_in(amount)
+      :repayment(amount)
+    }
+    :withdrawal => {
+      @check_can_go_out(amount)
+      :withdrawal(:spent, amount)
+    }
+    :purchase(name) => {
+      @check_can_go_out(amount)
+      :withdrawal(:asset(@asset_register.number(name)), amount)
+    }
+    :payout(name) => {
+      client = owner_at(@client_register.find(name) else fail :unknown_client)
+
+      // This comes first, so that a payout which also overdraws is told what's owed.
+      if amount > @owed[client] { fail :overpaid(@owed[client]) }
+      @check_can_go_out(amount)
+      :payout(client, amount)
+    }
+  }
+}
+
+// No sum that tracing makes is larger than all that's been paid in.
+fn Statement.check_can_come_in(self, amount: Amount) fails Refusal {
+  if @total_paid_in.checked_add(amount) is none { fail :too_large }
+}
+
+fn Statement.check_can_go_out(self, amount: Amount) fails Refusal {
+  if amount > @balance { fail :overdrawn(@balance) }
+}
+
+// Adds a movement that `admit` has returned, and keeps the sums in step with it.
+fn Statement.record(edit self, movement: Movement) {
+  proved require has_known_numbers(movement, @clients().size, @assets().size)
+
+  match movement {
+    :deposit(owner, amount) => {
+      @balance += amount
+      @total_paid_in += amount
+      @owed[owner] += amount
+    }
+    :repayment(amount) => {
+      @balance += amount
+      @total_paid_in += amount
+    }
+    :withdrawal(_, amount) => @balance -= amount
+    :payout(client, amount) => {
+      @balance -= amount
+      @owed[client] -= amount
+    }
+  }
+
+  @movements.push(movement)
 }
 
 // An entry is refused for the reasons in `Refusal`, and for no others.
@@ -276,7 +321,7 @@ spec fn stands_for(movement: Movement, entry: Entry) -> Bool {
   }
 }
 
-fn Kind.is_outgoing(self) -> Bool {
+spec fn Kind.is_outgoing(self) -> Bool {
   match self {
     :client_deposit(_) | :firm_deposit | :repayment => false
     :withdrawal | :purchase(_) | :payout(_) => true

@@ -163,6 +163,14 @@ test "an entry that can't be traced is refused, and changes nothing" {
   expect statement == before
 }
 
+test "an entry that has no name is refused first for its amount" {
+  var statement = Statement.new()
+  expect statement.add(on(1, :purchase(""), 1)) fails :overdrawn(0)
+
+  statement.add(on(1, :firm_deposit, Money.units(Int.max_value())))
+  expect statement.add(on(1, :client_deposit(""), 1)) fails :too_large
+}
+
 test "the account can be emptied, but its deposits can't outgrow a Money" {
   most = Money.units(Int.max_value())
   var statement = Statement.new()
