@@ -120,7 +120,7 @@ These are proved for every statement that the library traces:
   deposits and the firm's repayments since. The firm's unmarked deposits don't raise that limit.
   Except under the proportional method, it holds of each client too.
 - First in, first out and rolling reach their results one entry at a time, by only these steps
-  (src/steps.stet and src/payouts.stet):
+  (src/steps.stet and src/payout_steps.stet):
   - A deposit adds to its payer's money in the account and changes nothing else. So the firm's
     unmarked deposit restores nothing to a client. It can still raise a recovery, by bearing part of
     a later withdrawal or payout.

@@ -3,7 +3,7 @@ import ./fund { Fund }
 import ./ledger { Ledger, destination_at }
 import ./lot_index { LotIndex }
 import ./money { Amount, Money }
-import ./payouts { halves_make_a_payout, has_taken_over, is_payout, take_over_next }
+import ./payout_steps { halves_make_a_payout, has_taken_over, is_payout, take_over_next }
 import ./pro_rata { Series }
 import ./queue {
   Lot, is_charged_in_turn, is_drawn_from, is_in_order, is_indexed, is_payout_in_turn, is_queue_of,

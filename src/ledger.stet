@@ -1,10 +1,10 @@
 // Where each owner's money is. Every method keeps its books here, and decides only who is charged
 // for a withdrawal.
 import ./money { Amount, Money }
-import ./payouts { given_up, is_half_paid, loss_at }
+import ./payout_steps { given_up, is_half_paid, loss_at }
 import ./pro_rata { is_proportional }
 import ./statement { Destination, firm }
-import ./steps { is_deposit, is_repayment, owed_before, restored_to }
+import ./steps { is_deposit, is_repayment, lost_before, restored_to }
 
 // Where one owner's money is. `stakes` has how much of it went into each asset.
 pub type Share {
@@ -286,7 +286,7 @@ pub fn Ledger.repay(edit self, amount: Amount) -> List<Amount> {
     invariant @shares[firm].paid_in == before.shares[firm].paid_in + amount
     invariant @shares[firm].has_same_payouts(before.shares[firm])
     invariant @shares[firm].in_account == before.shares[firm].in_account + unused
-    invariant unused == max(amount - owed_before(before, done), 0)
+    invariant unused == max(amount - lost_before(before, done), 0)
     invariant every to: Destination {
       if position(to) < done {
         @has_restored(before, to, restored_to(before, to, amount))

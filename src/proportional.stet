@@ -8,7 +8,7 @@ import ./money { Amount, Money }
 import ./pro_rata { Series, errors_add, is_nearly_proportional, is_proportional }
 import ./rolling
 import ./rules {
-  accounts_for, client_ceiling, deposited, loses_by_deposits, paid_to, shares_by_deposits,
+  accounts_for, client_ceiling, deposited, loses_by_what_is_owed, paid_to, shares_by_what_is_owed,
   withdrawn,
 }
 import ./statement { Destination, Movement, balance_after, firm }
@@ -44,8 +44,8 @@ pub fn follow(movements: [Movement], owner_count: Size, asset_count: Size) -> Le
   require owner_count > 0
   claim result.shares.size == owner_count and result.asset_count == asset_count
   claim accounts_for(result, movements)
-  claim shares_by_deposits(result.shares[1..])
-  claim loses_by_deposits(result.shares[1..])
+  claim shares_by_what_is_owed(result.shares[1..])
+  claim loses_by_what_is_owed(result.shares[1..])
   claim is_reached_as_one_body(result, movements)
 
   (pooled_movements, owed, payouts) = pool(movements, owner_count)

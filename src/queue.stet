@@ -3,7 +3,7 @@ import ./fund { Fund }
 import ./ledger { Ledger, position }
 import ./lot_index { LotIndex }
 import ./money { Amount, Money }
-import ./payouts { is_half_paid }
+import ./payout_steps { is_half_paid }
 import ./pro_rata { is_proportional }
 import ./rules { deposited_last, paid_to }
 import ./statement { Destination, Movement }

@@ -3,7 +3,7 @@
 import ./fund { Fund }
 import ./ledger { Ledger, destination_at }
 import ./money { Amount }
-import ./payouts {
+import ./payout_steps {
   halves_make_a_payout, has_taken_over, is_payout, is_pro_rata_payout, is_taken_over_pro_rata,
   take_over_next, take_over_next_pro_rata,
 }

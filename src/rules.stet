@@ -128,7 +128,7 @@ pub spec fn keeps_newest_deposits(books: Ledger, movements: [Movement]) -> Bool 
 }
 
 // The clients share what they have left in the account in proportion to what they're owed.
-pub spec fn shares_by_deposits(clients: [Share]) -> Bool {
+pub spec fn shares_by_what_is_owed(clients: [Share]) -> Bool {
   remainder = clients.sum(share => share.in_account.units)
   owed = clients.sum(share => share.owed().units)
   every share in clients {
@@ -138,7 +138,7 @@ pub spec fn shares_by_deposits(clients: [Share]) -> Bool {
 
 // The clients bear their spent money in proportion to what they're owed. A recovery is all the
 // rest, so it's in proportion too.
-pub spec fn loses_by_deposits(clients: [Share]) -> Bool {
+pub spec fn loses_by_what_is_owed(clients: [Share]) -> Bool {
   spent = clients.sum(share => share.spent.units)
   owed = clients.sum(share => share.owed().units)
   every share in clients {

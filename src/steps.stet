@@ -2,7 +2,7 @@
 // Only claims use this module.
 import ./ledger { Ledger, position }
 import ./money { Amount, Money }
-import ./payouts { is_payout, is_pro_rata_payout }
+import ./payout_steps { is_payout, is_pro_rata_payout }
 import ./pro_rata { is_proportional }
 import ./statement { Destination, Movement, firm }
 
@@ -71,25 +71,25 @@ pub spec fn is_pro_rata(before: Ledger, after: Ledger, amount: Money) -> Bool {
 }
 
 // What the clients have lost to the first `count` destinations: spent money, and then the assets.
-pub spec fn owed_before(books: Ledger, count: Int) -> Money {
+pub spec fn lost_before(books: Ledger, count: Int) -> Money {
   decreases max(count, 0)
   claim result >= 0
 
   if count <= 0 { return 0 }
-  if count > books.asset_count + 1 { return owed_before(books, books.asset_count + 1) }
+  if count > books.asset_count + 1 { return lost_before(books, books.asset_count + 1) }
   last: Destination = if count == 1 { :spent } else { :asset(count - 2) }
-  owed_before(books, count - 1) + books.lost_to(last)
+  lost_before(books, count - 1) + books.lost_to(last)
 }
 
 // How much of a repayment is for one destination, once those ahead of it are made good in full.
 pub spec fn restored_to(books: Ledger, to: Destination, amount: Money) -> Money {
-  min(max(amount - owed_before(books, position(to)), 0), books.lost_to(to))
+  min(max(amount - lost_before(books, position(to)), 0), books.lost_to(to))
 }
 
 // The firm pays in. At each destination the clients get back their proportions of what's restored
 // there, and the firm takes their place. What they don't need stays the firm's.
 pub spec fn is_repayment(before: Ledger, after: Ledger, amount: Money) -> Bool {
-  needed = min(amount, owed_before(before, before.asset_count + 1))
+  needed = min(amount, lost_before(before, before.asset_count + 1))
   after.has_favored_clients(before)
     and after.shares[firm].paid_in == before.shares[firm].paid_in + amount
     and after.shares[firm].has_same_payouts(before.shares[firm])

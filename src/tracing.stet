@@ -6,8 +6,8 @@ import ./proportional
 import ./queue { is_charged_in_turn }
 import ./rolling
 import ./rules {
-  client_ceiling, deposited, keeps_each_ceiling, keeps_newest_deposits, loses_by_deposits, paid_to,
-  shares_by_deposits, spares_later_deposits, withdrawn,
+  client_ceiling, deposited, keeps_each_ceiling, keeps_newest_deposits, loses_by_what_is_owed,
+  paid_to, shares_by_what_is_owed, spares_later_deposits, withdrawn,
 }
 import ./statement { Statement, firm }
 import ./steps { is_reached }
@@ -85,8 +85,8 @@ pub fn follow(history: Statement, method: Method) -> Tracing {
   }
 
   claim if method is :rolling { spares_later_deposits(result.clients, history.movements) }
-  claim if method is :proportional { shares_by_deposits(result.clients) }
-  claim if method is :proportional { loses_by_deposits(result.clients) }
+  claim if method is :proportional { shares_by_what_is_owed(result.clients) }
+  claim if method is :proportional { loses_by_what_is_owed(result.clients) }
 
   owner_count = history.clients().size + 1
   asset_count = history.assets().size
