@@ -131,7 +131,7 @@ pub fn Series.split_among(
 
     invariant inexact.all_distinct(i => i)
 
-    (part, remainder) = divide(amount.units, holding.units, whole)
+    Division { quotient: part, remainder } = divide(amount.units, holding.units, whole)
     parts.push(Money.units(part))
     odd_pennies -= part
     if remainder > 0 { inexact.push(at) }
@@ -187,17 +187,19 @@ fn lowest(count: Int, candidates: [Size], ranks: [Int]) -> List<Size> {
   chosen
 }
 
-// Returns the quotient and the remainder of `amount * weight / whole`.
-fn divide(amount: Int, weight: Int, whole: Int) -> (Int, Int) {
+type Division { quotient: Int, remainder: Int }
+
+// Works out `amount * weight / whole`.
+fn divide(amount: Int, weight: Int, whole: Int) -> Division {
   require 0 < amount <= whole, weight >= 0
-  claim 0 <= result.0 <= weight and is_proportional(result.0, amount, weight, whole)
-  claim if result.1 > 0 {
-    result.0 < weight and is_proportional(result.0 + 1, amount, weight, whole)
+  claim 0 <= result.quotient <= weight and is_proportional(result.quotient, amount, weight, whole)
+  claim if result.remainder > 0 {
+    result.quotient < weight and is_proportional(result.quotient + 1, amount, weight, whole)
   }
 
   exact = i128(amount) * weight
   quotient = exact / whole
-  (Int(quotient), Int(exact - quotient * whole))
+  Division { quotient: Int(quotient), remainder: Int(exact - quotient * whole) }
 }
 
 fn round_up(edit parts: List<Amount>, chosen: [Size]) {

@@ -48,70 +48,73 @@ pub fn follow(movements: [Movement], owner_count: Size, asset_count: Size) -> Le
   claim loses_by_what_is_owed(result.shares[1..])
   claim is_reached_as_one_body(result, movements)
 
-  (pooled_movements, owed, payouts) = pool(movements, owner_count)
-  pooled = rolling.follow(pooled_movements, owner_count: 2, asset_count)
-  var books = share_out(pooled.shares[body], owed)
-  add_payouts(edit books, payouts)
+  pooled = pool(movements, owner_count)
+  traced = rolling.follow(pooled.movements, owner_count: 2, asset_count)
+  var books = share_out(traced.shares[body], pooled.owed)
+  add_payouts(edit books, pooled.paid_out)
   prove books.shares[firm].paid_in == 0
   prove every to: Destination { books.shares[firm].at(to) == 0 }
-  add_firm(edit books, pooled.shares[firm])
-  prove books.shares[1..].map(share => share.paid_in - share.paid_out) == owed[1..]
+  add_firm(edit books, traced.shares[firm])
+  prove books.shares[1..].map(share => share.paid_in - share.paid_out) == pooled.owed[1..]
   prove books.shares[1..].sum(share => share.paid_in.units - share.paid_out.units)
-    == owed.sum(debt => debt.units)
-  prove books.lost_to(:spent) == pooled.shares[body].spent
-  prove books.shares[1..].sum(share => share.spent.units) == pooled.shares[body].spent.units
+    == pooled.owed.sum(debt => debt.units)
+  prove books.lost_to(:spent) == traced.shares[body].spent
+  prove books.shares[1..].sum(share => share.spent.units) == traced.shares[body].spent.units
   books
 }
 
-// Returns the movements with the body in place of every client, what each owner is finally
-// owed from the body, and what each was paid out of it. Both are 0 for the firm.
-fn pool(movements: [Movement], owner_count: Size) -> (List<Movement>, List<Amount>, List<Amount>) {
-  require owner_count > 0
-  claim result.1.size == owner_count and is_pooled(result.0, result.1, result.2, movements)
-  claim result.0 == as_one_body(movements)
+// A statement with the clients as one body. The lists of amounts are by the owners' real numbers,
+// and have 0 for the firm.
+type Pooled {
+  movements: List<Movement>,  // with the body in place of every client
+  owed: List<Amount>,         // what each client is finally owed from the body
+  paid_out: List<Amount>,     // what each was paid out of it
+}
 
-  var pooled = List<Movement>()
-  var owed = List<Amount>.filled(owner_count, 0), payouts = List<Amount>.filled(owner_count, 0)
+fn pool(movements: [Movement], owner_count: Size) -> Pooled {
+  require owner_count > 0
+  claim result.owed.size == owner_count and is_pooled(result, movements)
+  claim result.movements == as_one_body(movements)
+
+  zeros = List<Amount>.filled(owner_count, 0)
+  var pooled = Pooled { movements: [], owed: zeros, paid_out: zeros }
   for at, movement in movements {
-    invariant owed.size == owner_count and is_pooled(pooled, owed, payouts, movements[..at])
-    invariant pooled == as_one_body(movements[..at])
+    invariant pooled.owed.size == owner_count and is_pooled(pooled, movements[..at])
+    invariant pooled.movements == as_one_body(movements[..at])
 
     match movement {
       :deposit(owner, amount) if owner != firm => {
-        pooled.push(:deposit(body, amount))
-        owed[owner] += amount
+        pooled.movements.push(:deposit(body, amount))
+        pooled.owed[owner] += amount
       }
       :payout(client, amount) => {
-        pooled.push(:payout(body, amount))
-        owed[client] -= amount
-        payouts[client] += amount
+        pooled.movements.push(:payout(body, amount))
+        pooled.owed[client] -= amount
+        pooled.paid_out[client] += amount
       }
-      else => pooled.push(movement)
+      else => pooled.movements.push(movement)
     }
   }
 
-  (pooled, owed, payouts)
+  pooled
 }
 
-spec fn is_pooled(
-  pooled: [Movement],
-  owed: [Amount],
-  payouts: [Amount],
-  movements: [Movement],
-) -> Bool {
+spec fn is_pooled(pooled: Pooled, movements: [Movement]) -> Bool {
+  owed = pooled.owed
+  paid_out = pooled.paid_out
   owed.size > 0
-    and payouts.size == owed.size
+    and paid_out.size == owed.size
     and owed[firm] == 0
-    and paid_to(movements, firm) == paid_to(pooled, firm) + payouts[firm]
-    and payouts[firm] == 0
-    and owed.sum() == deposited(pooled, body) - paid_to(pooled, body)
+    and paid_to(movements, firm) == paid_to(pooled.movements, firm) + paid_out[firm]
+    and paid_out[firm] == 0
+    and owed.sum() == deposited(pooled.movements, body) - paid_to(pooled.movements, body)
     and (every client in 1..owed.size {
-      payouts[client] == paid_to(movements, client)
-        and owed[client] == deposited(movements, client) - payouts[client]
+      paid_out[client] == paid_to(movements, client)
+        and owed[client] == deposited(movements, client) - paid_out[client]
     })
-    and balance_after(pooled) == balance_after(movements)
-    and client_ceiling(pooled) == client_ceiling(movements)
-    and every to: Destination { withdrawn(pooled, to) == withdrawn(movements, to) }
+    and balance_after(pooled.movements) == balance_after(movements)
+    and client_ceiling(pooled.movements) == client_ceiling(movements)
+    and every to: Destination { withdrawn(pooled.movements, to) == withdrawn(movements, to) }
 }
 
 // Divides the body's share among the clients, as if each had paid in just what they're owed. The

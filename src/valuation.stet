@@ -104,8 +104,8 @@ pub fn Valuation.apply(self, traced: Tracing) -> Valued {
   settled = List.filled_by(traced.clients.size, at => settle(traced.clients[at], assets, at))
   Valued {
     assets,
-    recoveries: settled.map(((recovery, _)) => recovery),
-    surplus_pennies: settled.map(((_, surplus)) => surplus),
+    recoveries: settled.map(client => client.recovery),
+    surplus_pennies: settled.map(client => client.surplus_pennies),
   }
 }
 
@@ -149,18 +149,19 @@ fn divide(given: Amount?, traced: Tracing, asset: Size) -> Parts {
   Parts { clients: copy parts[1..], firm: parts[firm] }
 }
 
-// Returns the client's recovery, and the pennies of their surplus. An asset can be worth more than
-// it cost, but nobody recovers more than they're owed.
-fn settle(share: Share, assets: [Parts], client: Size) -> (Amount, i128) {
+type Settlement { recovery: Amount, surplus_pennies: i128 }
+
+// An asset can be worth more than it cost, but nobody recovers more than they're owed.
+fn settle(share: Share, assets: [Parts], client: Size) -> Settlement {
   spec theirs = share.in_account + assets.sum(parts => parts.clients[client])
 
-  claim result.0 == min(theirs, share.owed())
-  claim result.0.units + result.1 == theirs.units
+  claim result.recovery == min(theirs, share.owed())
+  claim result.recovery.units + result.surplus_pennies == theirs.units
 
   var pennies = i128(share.in_account.units)
   for parts in assets { pennies += parts.clients[client].units }
   recovered = min(pennies, share.owed().units)
-  (Money.units(Int(recovered)), pennies - recovered)
+  Settlement { recovery: Money.units(Int(recovered)), surplus_pennies: pennies - recovered }
 }
 
 // Giving any of the assets their costs as their worths changes no recovery, whatever the others are
