@@ -343,7 +343,7 @@ fn Ledger.make_good(edit self, to: Destination, limit: Amount) -> Amount {
   if restored == 0 { return 0 }
 
   losses = @shares[1..].map(share => share.gone_to(to))
-  parts = pro_rata.split(restored, losses)
+  parts = pro_rata.split_within_weights(restored, losses)
   for at, part in parts {
     invariant @has_taken_in(before, 0)
     invariant @shares[firm].has_moved(before.shares[firm], to, parts[..at].sum())

@@ -13,6 +13,8 @@ pub fn key_of(name: Str) -> Text {
 
   // Working on Unicode's key can only join names, and never part two that match by its rules.
   standard = unicode.name_key(unicode.words(visible).join(" "))
+
+  // The last step changes nothing in ASCII, which most names are, so skipping it just saves time.
   if standard.is_ascii() { standard } else { with_one_apostrophe_and_i(standard) }
 }
 

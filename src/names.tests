@@ -32,6 +32,13 @@ test "only the apostrophes and the i's match where Unicode's own rules keep them
   expect joined == ['İ', 'ı', '‘', '’']
 }
 
+test "the step that a name in ASCII skips would leave it as it is" {
+  for code in 0..128 {
+    name = "i{Char(u8(code))}"
+    expect with_one_apostrophe_and_i(name) == name
+  }
+}
+
 // Letters, and accents that go above, below or between them.
 const pieces: List<Text> = [
   "i",

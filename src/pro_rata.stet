@@ -39,19 +39,9 @@ pub spec fn is_split(parts: [Amount], amount: Amount, weights: [Amount]) -> Bool
     }
 }
 
-// Gives the odd pennies to the largest remainders, and to the earlier of two that tie.
-pub fn split(amount: Amount, weights: [Amount]) -> List<Amount> {
-  require amount <= weights.sum()
-  claim is_split(result, amount, weights)
-
-  if amount == 0 { return List.filled(weights.size, 0) }
-  parts = amount.split_by_weights(weights.map(weight => weight.units))
-    else panic("the weights add up to at least the amount")
-  parts.map(part => part)
-}
-
-// Rounds as `split` does, but the amount may be more than the weights, as an asset's worth may be.
-pub fn apportion(amount: Amount, weights: [Amount]) -> List<Amount> {
+// The amount may be more than the weights, as an asset's worth may be more than its stakes. The odd
+// pennies go to the largest remainders, and to the earlier of two that tie.
+pub fn split_any_amount(amount: Amount, weights: [Amount]) -> List<Amount> {
   require weights.sum() > 0
   claim result.size == weights.size and result.sum() == amount
   claim every i, part in result {
@@ -63,6 +53,16 @@ pub fn apportion(amount: Amount, weights: [Amount]) -> List<Amount> {
   parts = amount.split_by_weights(weights.map(weight => weight.units))
     else panic("there's a weight above 0")
   parts.map(part => part)
+}
+
+// The amount comes out of the weights, as a repayment comes off the clients' losses. So no part is
+// more than its weight, and the weights may all be 0 if the amount is.
+pub fn split_within_weights(amount: Amount, weights: [Amount]) -> List<Amount> {
+  require amount <= weights.sum()
+  claim is_split(result, amount, weights)
+
+  if amount == 0 { return List.filled(weights.size, 0) }
+  split_any_amount(amount, weights)
 }
 
 // Splits one withdrawal after another among the same holders.

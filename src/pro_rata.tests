@@ -1,8 +1,8 @@
-expect split(1, [5, 5, 5]) == [0.34, 0.33, 0.33]
-expect split(0.10, [1, 0, 2]) == [0.03, 0, 0.07]
-expect split(3, [1, 2]) == [1, 2]
-expect split(0, [0, 0]) == [0, 0]
-expect split(0, []).is_empty()
+expect split_within_weights(1, [5, 5, 5]) == [0.34, 0.33, 0.33]
+expect split_within_weights(0.10, [1, 0, 2]) == [0.03, 0, 0.07]
+expect split_within_weights(3, [1, 2]) == [1, 2]
+expect split_within_weights(0, [0, 0]) == [0, 0]
+expect split_within_weights(0, []).is_empty()
 
 test "equal holders take turns with the odd penny" {
   var series = Series.new(3)

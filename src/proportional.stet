@@ -136,7 +136,7 @@ fn share_out(whole: Share, owed: [Amount]) -> Ledger {
     )
   }
 
-  remainders = pro_rata.split(whole.in_account, owed)
+  remainders = pro_rata.split_within_weights(whole.in_account, owed)
   losses = List<Amount>.filled_by(owed.size, owner => owed[owner] - remainders[owner])
 
   var books = Ledger.new(owed.size, whole.stakes.size)

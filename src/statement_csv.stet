@@ -74,7 +74,7 @@ fn parse_header(row: [Text]) -> Columns fails Problem {
     count: row.size,
   }
 
-  if could_hold_another_row(row) or entries_in(row) > 0 { fail :entry_in_quotes }
+  if may_hide_an_entry(row, :header) { fail :entry_in_quotes }
   columns
 }
 
@@ -92,7 +92,7 @@ fn add_row(edit history: Statement, row: [Text], columns: Columns) fails Problem
   }
 
   if row.size != columns.count { fail :not_csv(:wrong_cell_count) }
-  if could_hold_another_row(row) or entries_in(row) > 1 { fail :entry_in_quotes }
+  if may_hide_an_entry(row, :entry) { fail :entry_in_quotes }
 
   // A spreadsheet saves an empty row as commas.
   if row.all(cell => cell.is_blank()) { return }
@@ -103,8 +103,20 @@ fn add_row(edit history: Statement, row: [Text], columns: Columns) fails Problem
   history.add(Entry { date, kind, amount }) catch refusal { fail :refused(refusal) }
 }
 
+// An ordinary row has one date and kind of its own, and the header has none. Any more belong to
+// another entry.
+table RowKind | own_entries: Int {
+  header      | 0
+  entry       | 1
+}
+
 // Two stray quotes, such as ditto marks, join their lines into one valid row, and the report would
-// then add up without the entries it hides. The extra line's commas end up inside the row's cells.
+// then add up without the entries it hides.
+fn may_hide_an_entry(row: [Text], kind: RowKind) -> Bool {
+  could_hold_another_row(row) or entries_in(row) > kind.own_entries
+}
+
+// The commas of a whole line that's been joined on end up inside the row's cells.
 fn could_hold_another_row(row: [Text]) -> Bool {
   row.any(cell => cell.has('\n') or cell.has('\r'))
     and row.sum(cell => cell.count(",")) >= row.size - 1

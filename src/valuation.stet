@@ -145,7 +145,7 @@ fn divide(given: Amount?, traced: Tracing, asset: Size) -> Parts {
   stakes: List<Amount> =
     [traced.firm.stakes[asset]] + traced.clients.map(share => share.stakes[asset])
   prove stakes.sum() == cost_of(traced, asset)
-  parts = pro_rata.apportion(given else stakes.sum(), stakes)
+  parts = pro_rata.split_any_amount(given else stakes.sum(), stakes)
   Parts { clients: copy parts[1..], firm: parts[firm] }
 }
 
