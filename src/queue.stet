@@ -4,7 +4,7 @@ import ./ledger { Ledger, position }
 import ./lot_index { LotIndex }
 import ./money { Amount, Money }
 import ./payout_steps { is_half_paid }
-import ./pro_rata { is_proportional }
+import ./pro_rata { Series, is_proportional }
 import ./rules { deposited_last, paid_to }
 import ./statement { Destination, Movement }
 import ./steps { is_step, is_withdrawal }
@@ -38,25 +38,117 @@ fn Lot.take_own(edit self, owner: Size, limit: Amount) -> Amount {
   }
 }
 
-// Takes an owner's oldest money, and leaves every lot in its place, even one that's emptied.
-pub fn take_oldest(edit lots: Deque<Lot>, edit index: LotIndex, owner: Size, amount: Amount) {
-  proved require is_indexed(lots.items(), index), owner < index.owner_count()
-  spec before = (old lots).items()
+// Charges the lot's owners for this much of it.
+fn Lot.withdraw(
+  edit self,
+  edit books: Ledger,
+  edit series: Series,
+  to: Destination,
+  amount: Amount,
+) {
+  spec before = old books
 
-  claim has_lost_oldest(lots.items(), before, owner, amount)
-  claim is_indexed(lots.items(), index) and index.owner_count() == (old index).owner_count()
+  claim is_withdrawal(before, books, to, amount) and @total() == (old self).total() - amount
+  claim @is_left_of(old self)
+  claim every owner, share in books.shares {
+    before.shares[owner].in_account - share.in_account == (old self).held(owner) - @held(owner)
+  }
 
-  gone = index.lot_count - lots.size
+  claim every owner: Int, last: Money {
+    if last <= @total() { @held_last(owner, last) == (old self).held_last(owner, last) }
+  }
+
+  match edit self {
+    :deposit(owner, left) => {
+      books.charge(owner, to, amount)
+      left -= amount
+    }
+    :repayment(fund) => fund.withdraw(edit books, edit series, to, amount)
+  }
+}
+
+// The index lets a payout find its client's money without searching everyone else's.
+pub type Queue { lots: Deque<Lot> = Deque(), index: LotIndex }
+  claim is_indexed(@lots.items(), @index)
+
+pub spec fn Queue.items(self) -> [Lot] { @lots.items() }
+
+pub spec fn Queue.owner_count(self) -> Int { @index.owner_count() }
+
+pub fn Queue.new(owner_count: Size) -> Queue {
+  claim result.items().is_empty() and result.owner_count() == owner_count
+
+  Queue { index: LotIndex.new(owner_count) }
+}
+
+// Puts new money at the back.
+pub fn Queue.push(edit self, take lot: Lot) {
+  claim @items() == (old self).items() + [lot] and @owner_count() == (old self).owner_count()
+
+  match lot {
+    :deposit(owner, _) => @index.add_deposit(owner)
+    :repayment(_) => @index.add_repayment()
+  }
+
+  @lots.push_back(lot)
+}
+
+// Takes the oldest money, and charges its owners.
+pub fn Queue.withdraw(
+  edit self,
+  edit books: Ledger,
+  edit series: Series,
+  to: Destination,
+  amount: Amount,
+) {
+  proved require is_queue_of(@items(), books)
+  spec before = old books
+  spec queued = (old self).items()
+
+  claim is_withdrawal(before, books, to, amount) and is_drawn_from(@items(), queued)
+  claim is_queue_of(@items(), books) and is_tail_of(@items(), queued)
+  claim @owner_count() == (old self).owner_count()
+
   var unpaid = amount
   while unpaid > 0 {
-    invariant index.lot_count == gone + lots.size
-      and index.owner_count() == (old index).owner_count()
-    invariant is_indexed(lots.items(), index)
-    invariant has_lost_oldest(lots.items(), before, owner, amount - unpaid)
+    invariant is_withdrawal(before, books, to, amount - unpaid)
+    invariant is_queue_of(@lots.items(), books)
+    invariant is_tail_of(@lots.items(), queued)
+    invariant @lots.size <= queued.size
+    invariant unpaid == 0 or @lots.items() == queued[queued.size - @lots.size..]
 
-    number = index.oldest(owner)
-    if number >= gone { unpaid -= lots[number - gone].take_own(owner, unpaid) }
-    if unpaid > 0 { index.pass(owner, number) }
+    var oldest = @lots.pop_front() else panic("a statement is never overdrawn")
+    taken = min(unpaid, oldest.amount())
+    oldest.withdraw(edit books, edit series, to, taken)
+    unpaid -= taken
+    if oldest.amount() > 0 { @lots.push_front(oldest) }
+  }
+}
+
+// Takes an owner's oldest money, and leaves every lot in its place, even one that's emptied.
+pub fn Queue.take_oldest(edit self, owner: Size, amount: Amount) {
+  proved require owner < @owner_count()
+  spec before = (old self).items()
+
+  claim has_lost_oldest(@items(), before, owner, amount)
+  claim @owner_count() == (old self).owner_count()
+
+  // The index numbers the lots from the first that ever came in, so it can still list some that
+  // withdrawals have used up. Those have lower numbers than the lot that's now at the front.
+  front_number = @index.lot_count - @lots.size
+  var unpaid = amount
+  while unpaid > 0 {
+    invariant @index.lot_count == front_number + @lots.size
+      and @index.owner_count() == (old self).owner_count()
+    invariant is_indexed(@lots.items(), @index)
+    invariant has_lost_oldest(@lots.items(), before, owner, amount - unpaid)
+
+    number = @index.oldest(owner)
+    if number >= front_number {
+      unpaid -= @lots[number - front_number].take_own(owner, unpaid)
+    }
+
+    if unpaid > 0 { @index.pass(owner, number) }
   }
 }
 
@@ -115,10 +207,12 @@ pub spec fn Lot.is_same_but_for(self, before: Lot, owner: Int) -> Bool {
 }
 
 // The index leads to all of each owner's money.
-pub spec fn is_indexed(lots: [Lot], index: LotIndex) -> Bool {
-  gone = index.lot_count - lots.size
-  gone >= 0 and every i, lot in lots {
-    every owner in 0..index.owner_count() { lot.held(owner) == 0 or index.lists(owner, gone + i) }
+spec fn is_indexed(lots: [Lot], index: LotIndex) -> Bool {
+  front_number = index.lot_count - lots.size
+  front_number >= 0 and every i, lot in lots {
+    every owner in 0..index.owner_count() {
+      lot.held(owner) == 0 or index.lists(owner, front_number + i)
+    }
   }
 }
 
@@ -136,14 +230,6 @@ pub spec fn has_lost_oldest(lots: [Lot], before: [Lot], owner: Int, amount: Mone
       lot.is_same_but_for(before[i], owner)
         and (lot.held(owner) == before[i].held(owner) or has_none_before(lots, owner, i))
     }
-}
-
-// Lots have left only from the front, and nobody has more in any of the rest.
-pub spec fn is_remnant_of(lots: [Lot], before: [Lot]) -> Bool {
-  gone = before.size - lots.size
-  gone >= 0 and every i, lot in lots {
-    every owner: Int { lot.held(owner) <= before[gone + i].held(owner) }
-  }
 }
 
 // The queue has just the money that the books show in the account.
@@ -318,7 +404,6 @@ pub proof fn losing_oldest(lots: [Lot], before: [Lot], client: Int, amount: Mone
 
   claim every owner: Int { owner == client or held(lots, owner) == held(before, owner) }
 
-  claim is_remnant_of(lots, before)
   claim is_tail_but_for(lots, before, client, amount)
 
   prove every owner: Int, last: Money {

@@ -3,29 +3,29 @@ const bo = 2
 
 fn repayment(credits: [Amount]) -> Lot { :repayment(Fund.new(credits)) }
 
+fn Queue.amounts(self) -> List<Amount> { @lots.map(lot => lot.amount()) }
+
 test "an owner's oldest money is taken first, and other money keeps its place" {
-  var lots = Deque<Lot>.of([
-    :deposit(bo, 10),
-    :deposit(ann, 20),
-    repayment([5, 0, 7]),
-    repayment([1, 30, 3]),
-    :deposit(ann, 40),
-  ])
+  // A deposit of Ann's and a repayment come first, and are used up.
+  var queue = Queue.new(owner_count: 3), books = Ledger.new(owner_count: 3, asset_count: 0)
+  var series = Series.new(3)
+  books.deposit(ann, 3)
+  queue.push(:deposit(ann, 1))
+  queue.push(repayment([0, 2, 0]))
+  queue.withdraw(edit books, edit series, :spent, 3)
 
-  // A deposit of Ann's and a repayment have already left the queue.
-  var index = LotIndex.new(owner_count: 3)
-  index.add_deposit(ann)
-  index.add_repayment()
-  for lot in lots {
-    if lot is :deposit(owner, _) { index.add_deposit(owner) } else { index.add_repayment() }
-  }
+  queue.push(:deposit(bo, 10))
+  queue.push(:deposit(ann, 20))
+  queue.push(repayment([5, 0, 7]))
+  queue.push(repayment([1, 30, 3]))
+  queue.push(:deposit(ann, 40))
 
-  take_oldest(edit lots, edit index, ann, 45)
-  expect lots.map(lot => lot.amount()) == [10, 0, 12, 9, 40] and index.oldest(ann) == 2 + 3
+  queue.take_oldest(ann, 45)
+  expect queue.amounts() == [10, 0, 12, 9, 40] and queue.index.oldest(ann) == 2 + 3
 
-  take_oldest(edit lots, edit index, ann, 6)
-  expect lots.map(lot => lot.amount()) == [10, 0, 12, 4, 39] and index.oldest(ann) == 2 + 4
+  queue.take_oldest(ann, 6)
+  expect queue.amounts() == [10, 0, 12, 4, 39] and queue.index.oldest(ann) == 2 + 4
 
-  take_oldest(edit lots, edit index, bo, 20)
-  expect lots.map(lot => lot.amount()) == [0, 0, 5, 1, 39] and index.oldest(bo) == 2 + 3
+  queue.take_oldest(bo, 20)
+  expect queue.amounts() == [0, 0, 5, 1, 39] and queue.index.oldest(bo) == 2 + 3
 }
