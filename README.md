@@ -136,7 +136,7 @@ These are proved for every statement that the library traces:
 - Under first in, first out, the balance is the last money to have come in. Whoever deposited any
   part of that still has it, less at most their payouts.
 - Under first in, first out, a withdrawal or a purchase uses up the oldest deposits and repayments
-  first (src/queue.stet). A repayment's owners bear what's taken from it by what each still has in
+  first (src/queue_steps.stet). A repayment's owners bear what's taken from it by what each still has in
   it, to within a penny. A payout takes the client's oldest money, and other money keeps its place.
 - Rolling charges each owner in proportion to what they held just before the withdrawal, to within a
   penny. So it never charges a client for one made before their deposit. But if their money pays for

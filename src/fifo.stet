@@ -4,9 +4,11 @@ import ./ledger { Ledger, destination_at }
 import ./money { Amount }
 import ./payout_steps { halves_make_a_payout, has_taken_over, is_payout, take_over_next }
 import ./pro_rata { Series }
-import ./queue {
-  Queue, is_charged_in_turn, is_in_order, is_payout_in_turn, is_queue_of, is_reached_in_turn,
-  is_tail_but_for, is_tail_of, is_taken_over_in_turn, losing_oldest, take_turn,
+import ./queue { Queue }
+import ./queue_order { is_in_order, is_tail_but_for, is_tail_of, losing_oldest }
+import ./queue_steps {
+  is_charged_in_turn, is_payout_in_turn, is_queue_of, is_reached_in_turn, is_taken_over_in_turn,
+  take_turn,
 }
 import ./rules { accounts_for, keeps_each_ceiling, keeps_newest_deposits }
 import ./statement { Movement, balance_after }
@@ -28,14 +30,16 @@ pub fn follow(movements: [Movement], owner_count: Size, asset_count: Size) -> Le
   var series = Series.new(owner_count)
 
   for at, movement in movements {
-    // The claims hold of the statement so far, and the queue agrees with both it and the books.
+    // The claims hold of the statement so far, and the queue agrees with the books.
     invariant accounts_for(books, movements[..at])
     invariant keeps_each_ceiling(books.shares[1..], movements[..at])
     invariant is_reached(books, movements[..at], :any_holder)
     invariant is_queue_of(queue.items(), books)
+    invariant queue.owner_count() == owner_count
+
+    // This one leads to `keeps_newest_deposits`, and the next to `is_charged_in_turn`.
     invariant is_in_order(queue.items(), movements[..at])
     invariant is_reached_in_turn(books, queue.items(), movements[..at])
-    invariant queue.owner_count() == owner_count
 
     spec before = books
     spec queued = queue.items()

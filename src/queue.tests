@@ -1,3 +1,5 @@
+import ./fund { Fund }
+
 const ann = 1
 const bo = 2
 

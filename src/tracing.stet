@@ -3,7 +3,7 @@ import ./fifo
 import ./ledger { Ledger, Share }
 import ./money { Amount }
 import ./proportional
-import ./queue { is_charged_in_turn }
+import ./queue_steps { is_charged_in_turn }
 import ./rolling
 import ./rules {
   client_ceiling, deposited, keeps_each_ceiling, keeps_newest_deposits, loses_by_what_is_owed,
@@ -73,7 +73,7 @@ pub fn follow(history: Statement, method: Method) -> Tracing {
   claim method is :proportional or keeps_each_ceiling(result.clients, history.movements)
 
   // Each entry in turn changed each owner's share only as src/steps.stet allows, and under
-  // first in, first out, as src/queue.stet does.
+  // first in, first out, as src/queue_steps.stet does.
   claim any books: Ledger {
     result.shows(books) and books.asset_count == history.assets().size and match method {
       :fifo => is_reached(books, history.movements, :any_holder)
