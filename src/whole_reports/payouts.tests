@@ -1,21 +1,17 @@
-// Whole reports on statements with payouts, as the owner gave them.
-import ./report
-import ./statement_csv
+// Statements with payouts.
+import server/scenarios
+import ./helpers { header, report_on }
 
-fn report_on(entries: Str) -> Text {
-  report.render(statement_csv.parse("date,kind,amount,name\n{entries}"))
-}
-
-test "a payout that the client's own money covers" {
-  printed = report_on("""
+test "a payout that the client's own money covers" with scenarios {
+  input = header + """
     2024-01-02,client deposit,100.00,Ann
     2024-01-03,client deposit,300.00,Bo Day
     2024-01-04,payout,200.00,bo  day
     2024-01-05,withdrawal,100.00,
     2024-01-06,client deposit,200.00,Cy
-    """)
+    """
 
-  expect printed == """
+  expect report_on(input) == """
     Remaining in the account: 300.00
 
     Recovery: money in the account, and in assets at cost
@@ -59,17 +55,17 @@ test "a payout that the client's own money covers" {
     """
 }
 
-test "a payout whose payers take over spent money and a stake" {
-  printed = report_on("""
+test "a payout whose payers take over spent money and a stake" with scenarios {
+  input = header + """
     2024-01-02,client deposit,200.00,Ann
     2024-01-03,withdrawal,50.00,
     2024-01-04,purchase,100.00,Van
     2024-01-05,client deposit,100.00,Bo
     2024-01-06,client deposit,300.00,Cy
     2024-01-07,payout,200.00,Ann
-    """)
+    """
 
-  expect printed == """
+  expect report_on(input) == """
     Remaining in the account: 250.00
 
     Recovery: money in the account, and in assets at cost
@@ -125,17 +121,17 @@ test "a payout whose payers take over spent money and a stake" {
     """
 }
 
-test "a client who's paid in part keeps the rest of their stake" {
-  printed = report_on("""
+test "a client who's paid in part keeps the rest of their stake" with scenarios {
+  input = header + """
     2024-01-02,client deposit,200.00,Ann
     2024-01-03,purchase,100.00,Van
     2024-01-04,withdrawal,100.00,
     2024-01-05,client deposit,320.00,Bo
     2024-01-06,payout,120.00,Ann
     2024-01-07,repayment,50.00,
-    """)
+    """
 
-  expect printed == """
+  expect report_on(input) == """
     Remaining in the account: 250.00
 
     Recovery: money in the account, and in assets at cost
@@ -190,8 +186,8 @@ test "a client who's paid in part keeps the rest of their stake" {
     """
 }
 
-test "a payout that reaches the client's part of a repayment" {
-  printed = report_on("""
+test "a payout that reaches the client's part of a repayment" with scenarios {
+  input = header + """
     2024-01-02,client deposit,100.00,Ann
     2024-01-03,client deposit,100.00,Bo
     2024-01-04,withdrawal,200.00,
@@ -200,9 +196,9 @@ test "a payout that reaches the client's part of a repayment" {
     2024-01-07,client deposit,100.00,Ann
     2024-01-08,payout,150.00,Ann
     2024-01-09,withdrawal,150.00,
-    """)
+    """
 
-  expect printed == """
+  expect report_on(input) == """
     Remaining in the account: 100.00
 
     Recovery: money in the account, and in assets at cost
@@ -249,16 +245,16 @@ test "a payout that reaches the client's part of a repayment" {
     """
 }
 
-test "a payout that the firm's unmarked deposit helps to pay for" {
-  printed = report_on("""
+test "a payout that the firm's unmarked deposit helps to pay for" with scenarios {
+  input = header + """
     2024-01-02,client deposit,100.00,Ann
     2024-01-03,client deposit,100.00,Bo
     2024-01-04,withdrawal,160.00,
     2024-01-05,firm deposit,180.00,
     2024-01-06,payout,100.00,Ann
-    """)
+    """
 
-  expect printed == """
+  expect report_on(input) == """
     Remaining in the account: 120.00
 
     Recovery: money in the account, and in assets at cost
@@ -301,8 +297,8 @@ test "a payout that the firm's unmarked deposit helps to pay for" {
     """
 }
 
-test "every client is paid in full" {
-  printed = report_on("""
+test "every client is paid in full" with scenarios {
+  input = header + """
     2024-01-02,client deposit,100.00,Ann
     2024-01-03,client deposit,50.00,Bo
     2024-01-04,payout,50.00,Bo
@@ -311,9 +307,9 @@ test "every client is paid in full" {
     2024-01-07,firm deposit,150.00,
     2024-01-08,payout,30.00,Ann
     2024-01-09,payout,70.00,Ann
-    """)
+    """
 
-  expect printed == """
+  expect report_on(input) == """
     Remaining in the account: 50.00
 
     Recovery: money in the account, and in assets at cost
