@@ -34,6 +34,31 @@ test "a bad statement exits with 1, and prints no report" with scenarios {
   })
 }
 
+test "a purchase of a penny more than the balance is refused with that balance" with scenarios {
+  with_tool(() => {
+    input = header + """
+      2024-01-02,client deposit,100.00,Ann
+      2024-01-03,withdrawal,37.00,
+      2024-01-04,purchase,63.01,Van
+      """
+    expect run_command("-", input: input) == CommandResult {
+      exit_code: 1,
+      stderr: "trace-money: line 4: this takes out more than the 63.00 that's in the account\n",
+    }
+  })
+}
+
+test "a stray quote in the header is refused at line 1" with scenarios {
+  with_tool(() => {
+    input = "note,date,kind,amount,name,\"\npipe 5\",2024-01-05,client deposit,5,Ann,\n"
+    expect run_command("-", input: input) == CommandResult {
+      exit_code: 1,
+      stderr: "trace-money: line 1: a quote opens here and closes on a later line, "
+        + "which may hide an entry; a real note can go on one line\n",
+    }
+  })
+}
+
 test "a missing file or argument exits with 2" with scenarios {
   with_tool(() => {
     expect run_command("x")

@@ -46,3 +46,44 @@ test "notes with few commas can run over two lines, and one on a single line can
 
     """
 }
+
+test "a spreadsheet's export is read from its file" with scenarios {
+  input = "\u{feff}Name,Ref, Amount ,Kind,Date\r\n"
+    + "\"Lee, Ann\",A1,\"1,500.00\",Client Deposit,2024-01-05\r\n"
+    + ",,,,\r\n"
+    + "Bo,A2,500,CLIENT DEPOSIT,2024-01-05\r\n"
+    + ",rent,\"1,000\",Withdrawal,2024-02-01\r\n"
+
+  expect report_on(input, "statement.csv") == """
+    Remaining in the account: 1,000.00
+
+    Recovery: money in the account, and in assets at cost
+    -----------------------------------------------------
+    Client     Paid in  First in, first out  Proportional   Rolling
+    Lee, Ann  1,500.00               500.00        750.00    750.00
+    Bo          500.00               500.00        250.00    250.00
+    Total     2,000.00             1,000.00      1,000.00  1,000.00
+
+    First in, first out
+    -------------------
+    Owner      Paid in  In account  In assets     Spent
+    Lee, Ann  1,500.00      500.00       0.00  1,000.00
+    Bo          500.00      500.00       0.00      0.00
+    Total     2,000.00    1,000.00       0.00  1,000.00
+
+    Proportional
+    ------------
+    Owner      Paid in  In account  In assets     Spent
+    Lee, Ann  1,500.00      750.00       0.00    750.00
+    Bo          500.00      250.00       0.00    250.00
+    Total     2,000.00    1,000.00       0.00  1,000.00
+
+    Rolling
+    -------
+    Owner      Paid in  In account  In assets     Spent
+    Lee, Ann  1,500.00      750.00       0.00    750.00
+    Bo          500.00      250.00       0.00    250.00
+    Total     2,000.00    1,000.00       0.00  1,000.00
+
+    """
+}

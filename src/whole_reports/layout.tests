@@ -9,5 +9,28 @@ test "a report leaves out the firm and the assets when there are none" with scen
 }
 
 test "a statement with no entries reports an empty account" with scenarios {
-  expect report_on(header).starts_with("Remaining in the account: 0.00\n")
+  expect report_on(header) == """
+    Remaining in the account: 0.00
+
+    Recovery: money in the account, and in assets at cost
+    -----------------------------------------------------
+    Client  Paid in  First in, first out  Proportional  Rolling
+    Total      0.00                 0.00          0.00     0.00
+
+    First in, first out
+    -------------------
+    Owner  Paid in  In account  In assets  Spent
+    Total     0.00        0.00       0.00   0.00
+
+    Proportional
+    ------------
+    Owner  Paid in  In account  In assets  Spent
+    Total     0.00        0.00       0.00   0.00
+
+    Rolling
+    -------
+    Owner  Paid in  In account  In assets  Spent
+    Total     0.00        0.00       0.00   0.00
+
+    """
 }

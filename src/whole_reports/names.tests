@@ -161,3 +161,48 @@ test "a Turkish name in capitals is the same client or asset, but accents still 
 
     """
 }
+
+test "a client who's named like the total or the firm is shown in quotes" with scenarios {
+  input = header + """
+    2024-01-02,client deposit,100.00,Total
+    2024-01-03,client deposit,200.00,(the firm)
+    2024-01-04,firm deposit,100.00,
+    2024-01-05,withdrawal,200.00,
+    """
+
+  expect report_on(input) == """
+    Remaining in the account: 200.00
+
+    Recovery: money in the account, and in assets at cost
+    -----------------------------------------------------
+    Client        Paid in  First in, first out  Proportional  Rolling
+    "Total"        100.00                 0.00         50.00    50.00
+    "(the firm)"   200.00               100.00        100.00   100.00
+    Total          300.00               100.00        150.00   150.00
+
+    First in, first out
+    -------------------
+    Owner         Paid in  In account  In assets   Spent
+    "Total"        100.00        0.00       0.00  100.00
+    "(the firm)"   200.00      100.00       0.00  100.00
+    (the firm)     100.00      100.00       0.00    0.00
+    Total          400.00      200.00       0.00  200.00
+
+    Proportional
+    ------------
+    Owner         Paid in  In account  In assets   Spent
+    "Total"        100.00       50.00       0.00   50.00
+    "(the firm)"   200.00      100.00       0.00  100.00
+    (the firm)     100.00       50.00       0.00   50.00
+    Total          400.00      200.00       0.00  200.00
+
+    Rolling
+    -------
+    Owner         Paid in  In account  In assets   Spent
+    "Total"        100.00       50.00       0.00   50.00
+    "(the firm)"   200.00      100.00       0.00  100.00
+    (the firm)     100.00       50.00       0.00   50.00
+    Total          400.00      200.00       0.00  200.00
+
+    """
+}

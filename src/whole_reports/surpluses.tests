@@ -151,3 +151,59 @@ test "the surplus comes before the payouts, and has every method's clients but n
 
     """
 }
+
+test "a surplus can be more than the largest amount" with scenarios {
+  input = header + """
+    2024-01-02,client deposit,2.00,Ann
+    2024-01-03,purchase,1.00,Gold
+    2024-01-04,purchase,1.00,Land
+    """
+
+  arguments = "--worth Gold=92233720368547758.07 --worth Land=92233720368547758.07 -"
+  expect report_on(input, arguments) == """
+    Remaining in the account: 0.00
+
+    Recovery: money in the account, and in assets at their worth
+    ------------------------------------------------------------
+    Client  Paid in  First in, first out  Proportional  Rolling
+    Ann        2.00                 2.00          2.00     2.00
+    Total      2.00                 2.00          2.00     2.00
+
+    Surplus over what's owed, in nobody's recovery
+    ----------------------------------------------
+    Client         First in, first out                Proportional                     Rolling
+    Ann     184,467,440,737,095,514.14  184,467,440,737,095,514.14  184,467,440,737,095,514.14
+    Total   184,467,440,737,095,514.14  184,467,440,737,095,514.14  184,467,440,737,095,514.14
+
+    First in, first out
+    -------------------
+    Owner  Paid in  In account  In assets  Spent
+    Ann       2.00        0.00       2.00   0.00
+    Total     2.00        0.00       2.00   0.00
+
+    Asset  Owner  Stake    Share                      Worth
+    Gold   Ann     1.00  100.00%  92,233,720,368,547,758.07
+    Land   Ann     1.00  100.00%  92,233,720,368,547,758.07
+
+    Proportional
+    ------------
+    Owner  Paid in  In account  In assets  Spent
+    Ann       2.00        0.00       2.00   0.00
+    Total     2.00        0.00       2.00   0.00
+
+    Asset  Owner  Stake    Share                      Worth
+    Gold   Ann     1.00  100.00%  92,233,720,368,547,758.07
+    Land   Ann     1.00  100.00%  92,233,720,368,547,758.07
+
+    Rolling
+    -------
+    Owner  Paid in  In account  In assets  Spent
+    Ann       2.00        0.00       2.00   0.00
+    Total     2.00        0.00       2.00   0.00
+
+    Asset  Owner  Stake    Share                      Worth
+    Gold   Ann     1.00  100.00%  92,233,720,368,547,758.07
+    Land   Ann     1.00  100.00%  92,233,720,368,547,758.07
+
+    """
+}
