@@ -12,3 +12,11 @@ pub fn statement_of(entries: [(Kind, Money)]) -> Statement {
   for (kind, amount) in entries { history.add(entry(kind, amount)) }
   history
 }
+
+// An asset's cost, from the statement and not from the stakes.
+pub fn paid_for(history: Statement, asset: Int) -> Money {
+  history.movements.sum(movement => match movement {
+    :withdrawal(:asset(bought), amount) if bought == asset => amount
+    else => 0
+  })
+}

@@ -1,6 +1,6 @@
 import unicode
 import ./generated { Step, affordable, history_of, owner_count, some_worths }
-import ./helpers { entry, statement_of }
+import ./helpers { entry, paid_for, statement_of }
 
 // The report's lines, each split into its cells.
 fn rows_of(report: Str) -> List<List<Text>> {
@@ -374,12 +374,7 @@ fn expected_shares(history: Statement, traced: Tracing) -> List<List<Text>> {
 
   if not history.assets().is_empty() { rows.push(["Asset", "Owner", "Stake", "Share"]) }
   for asset, name in history.assets() {
-    // The cost comes from the statement, and not from the stakes.
-    cost = history.movements.sum(movement => match movement {
-      :withdrawal(:asset(bought), amount) if bought == asset => amount.units
-      else => 0
-    })
-
+    cost = paid_for(history, asset).units
     for at, owner in owners {
       stake = shares[at].stakes[asset]
       hundredths = stake.units.mul_div(10_000, cost, :half_even) else panic("an asset has a cost")

@@ -1,5 +1,5 @@
 import ./generated { Step, affordable, history_of, some_worths }
-import ./helpers { statement_of }
+import ./helpers { paid_for, statement_of }
 import ./statement { Kind }
 import ./tracing { Method }
 
@@ -81,14 +81,6 @@ test "the largest worths don't overflow, even together" {
     == Valued { assets: [whole, whole], recoveries: [most], surplus_pennies: [most.units] }
 }
 
-// The cost comes from the statement, and not from the stakes.
-fn cost_of(history: Statement, asset: Int) -> Money {
-  history.movements.sum(movement => match movement {
-    :withdrawal(:asset(bought), amount) if bought == asset => amount
-    else => 0
-  })
-}
-
 // Hands a worth out a penny at a time, to whoever is furthest short of their proportion.
 fn penny_by_penny(worth: Int, stakes: [Int]) -> List<Int> {
   var parts = List.filled(stakes.size, 0), short = stakes.map(stake => stake * worth)
@@ -112,7 +104,7 @@ test "the parts and recoveries match a plain model" (
 
   var held = traced.clients.map(share => share.in_account.units)
   for asset in 0..history.assets().size {
-    worth = pennies[asset].map(given => Int(given)) else cost_of(history, asset).units
+    worth = pennies[asset].map(given => Int(given)) else paid_for(history, asset).units
     stakes = ([traced.firm] + traced.clients).map(share => share.stakes[asset].units)
     parts = penny_by_penny(worth, stakes)
     expect ([found.assets[asset].firm] + found.assets[asset].clients).map(part => part.units)
@@ -136,7 +128,7 @@ test "giving an asset's cost as its worth changes nothing, whatever the others a
   before = valued(history, method, given)
   for asset, name in history.assets() {
     if pennies[asset] is none {
-      given.push(Worth { asset: name, amount: cost_of(history, asset) })
+      given.push(Worth { asset: name, amount: paid_for(history, asset) })
       expect valued(history, method, given) == before
     }
   }
