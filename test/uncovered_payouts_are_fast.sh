@@ -1,6 +1,7 @@
 #!/bin/sh
 # Runs the built program, $PROGRAM, on statements of 100,000 entries for 2,000 clients, in which
-# payouts are as common as deposits. Each takes seconds. It checks the report's own arithmetic.
+# payouts are as common as deposits, and many need other owners' money. Each takes seconds. It also
+# checks the report's own arithmetic.
 set -eu
 
 # Amounts are in pennies. The balance and the total paid out go to a file of their own.
@@ -57,22 +58,8 @@ run() {
     { echo "failed or ran too long on $*"; exit 1; }
 
   read -r balance paid < totals
-  tr -d ',.' < report.txt | awk -v balance="$balance" -v paid="$paid" '
-    /^Owner / { inside = 1; held = 0; out = 0; next }
-    inside && /^Total / {
-      if (held != balance || out != paid) { print "the shares do not add up"; exit 1 }
-      inside = 0
-      tables++
-    }
-    inside {
-      if ($(NF - 4) != $(NF - 3) + $(NF - 2) + $(NF - 1) + $NF) {
-        print "this row does not add up: " $0
-        exit 1
-      }
-      out += $(NF - 3)
-      held += $(NF - 2)
-    }
-    END { if (tables != 3) exit 1 }'
+  tr -d ',.' < report.txt |
+    awk -v balance="$balance" -v paid_out="$paid" -f "$(dirname "$0")/owners_add_up.awk"
 }
 
 run late 5

@@ -1,5 +1,6 @@
 #!/bin/sh
-# Runs the built program, $PROGRAM, on a large statement, and checks the report's own arithmetic.
+# Runs the built program, $PROGRAM, on a large statement, and checks the report's own arithmetic,
+# first at cost and then with worths.
 set -eu
 
 clients=${CLIENTS:-1000}
@@ -31,20 +32,10 @@ awk -v clients="$clients" -v entries="$entries" '
 
 "$PROGRAM" statement.csv > report.txt
 
-# In each method's table, every row adds up, and the rows' money in the account is the balance.
-tr -d ',.' < report.txt | awk -v balance="$(cat balance)" '
-  /^Owner / { inside = 1; held = 0; next }
-  inside && /^Total / {
-    if (held != balance) { print "the shares add up to " held ", not " balance; exit 1 }
-    inside = 0
-    tables++
-  }
-  inside {
-    if ($(NF - 3) != $(NF - 2) + $(NF - 1) + $NF) { print "this row does not add up: " $0; exit 1 }
-    held += $(NF - 2)
-  }
-  END { if (tables != 3) exit 1 }'
+tr -d ',.' < report.txt |
+  awk -v balance="$(cat balance)" -v paid_out=0 -f "$(dirname "$0")/owners_add_up.awk"
 
+# A report that can't be written is an error.
 code=0
 "$PROGRAM" statement.csv > /dev/full 2> err || code=$?
 [ "$code" = 3 ] || { echo "expected exit code 3 for a full disk, but got $code"; exit 1; }
