@@ -50,21 +50,28 @@
   the wrong number of cells is refused for that first.
 - In a name, white space at either end doesn't count, and any run of it between words is one space,
   so `AnnLee` isn't `Ann Lee`. The invisible characters are Unicode's default ignorable ones, such
-  as a zero-width space or a soft hyphen, and the control characters that aren't white space. A dot
-  that's typed as a separate accent on an i doesn't count, since that's one way to write `İ`, but
-  `í` isn't `i`.
+  as a zero-width space or a soft hyphen, and the control characters that aren't white space. `'`,
+  `‘` and `’` are one character, so `O'Neil` is `O’Neil`, but not `ONeil`. `I`, `i`, `İ` and `ı` are
+  one letter, so `Yılmaz` is `YILMAZ` and `Yilmaz`. A dot that's typed as a separate accent on an i
+  doesn't count, since that's one way to write `İ`, but `í` isn't `i`.
 
 ### Tracing
 
 - The firm is one more owner, and its own money isn't presumed to be spent first.
-- A repayment goes to all the clients who are short, in proportion to what each has lost, and
-  doesn't change what they're owed. It covers only losses that came before it.
-- Under first in, first out, a repayment is behind all earlier money and ahead of all later money,
-  and two stay separate even on the same day. The firm's leftover part of one shares its losses like
-  any owner's, and a client's part counts as their own money for a payout.
+- A repayment makes good the clients' spent money first, and then buys out their stakes, oldest
+  asset first. Each is shared in proportion to what the clients have lost there. The firm takes over
+  what it repays, which its row then shows, and keeps what's left. A repayment covers only losses
+  that came before it, and doesn't change what anyone is owed. Restored money can be lost again.
+- A payout takes the client's own money in the account, then their spent money, and then their
+  stakes, oldest asset first. Each loss that the other owners take over is charged in turn, as a
+  withdrawal or a purchase of that asset would be at the time of the payout.
+- Under first in, first out, a repayment is all of one age, behind all earlier money and ahead of
+  all later money, and two stay separate even on the same day. What's taken from one is divided by
+  what each owner still has in it, including the firm, and not by their other money. A client's part
+  counts as their own money for a payout.
 - Under the proportional method, a payout comes from all the clients' money together, and any rest
   from the firm's. The clients share by what each is finally owed, even in an asset that was bought
-  before their deposit.
+  before their deposit. So this method doesn't say how much of a payout was other owners' money.
 - In a single split, such as whom a repayment restores or how a worth is divided, the odd pennies go
   to the largest remainders. Over a run of withdrawals, they're charged to the owners whom rounding
   has left with the most in the account and the least in that asset, or in spent money. Either way,
@@ -78,8 +85,10 @@
 - A worth changes no stake, repayment or payout. It's divided by the final stakes, including the
   firm's.
 - A gain on one asset can make up for a client's spent money, or for their loss on another.
-- A value of `--worth` is refused if it's malformed or negative, or its asset is never bought or is
-  given again, even at the same worth. A malformed value is reported before the statement is read.
+- In `--worth NAME=AMOUNT`, the name is all that comes before the last `=`. The amount is written as
+  in a statement, and may be 0. A value is refused if it's malformed or negative, or its asset is
+  never bought or is given again, even at the same worth. A malformed value is reported before the
+  statement is read.
 
 ### The report
 
@@ -87,7 +96,10 @@
   `Total` or `(the firm)`, it's shown in quotes with its invisible characters spelled out, as in
   `"To\u{ad}tal"`. So is one that starts with a quote. Letters of different alphabets that look
   alike aren't noticed.
-- A client who has been paid in full is still listed, and so is an owner with a stake whose part is
-  0.00. The firm's row shows the losses and stakes that it has taken over.
+- If the statement has a payout, the report gains a column "Paid out", and a table of how much of
+  each client's payouts was other owners' money. Clients who were paid in full are still listed.
 - With `--worth`, the heading says "at their worth" and the assets have a column "Worth", even if
-  every worth is the cost.
+  every worth is the cost. The columns "In assets" stay at cost. An owner with a stake is listed
+  even if their part is 0.00.
+- If any clients have a surplus, a table straight after the recoveries lists just them, with their
+  surplus under each method. The firm has no row there.

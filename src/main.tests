@@ -4,6 +4,7 @@ import server/scenarios { CommandResult, run_command, write_file }
 
 const example: [u8] = embed "../examples/statement.csv"
 const example_report: [u8] = embed "../examples/report.txt"
+const readme: [u8] = embed "../README.md"
 const header = "date,kind,amount,name\n"
 
 fn with_tool(scene: fn()) { scenarios.run(main, autostart: false, scene) }
@@ -15,6 +16,11 @@ test "the example gives its report, from a file or from standard input" with sce
     expect run_command("statement.csv") == expected
     expect run_command("-", input: example.utf8_lossy()) == expected
   })
+}
+
+test "README.md shows the example's statement and report as they are" {
+  shown = readme.utf8_lossy().replace("\n    ", "\n")
+  expect shown.contains(example.utf8_lossy()) and shown.contains(example_report.utf8_lossy())
 }
 
 test "a bad statement exits with 1, and prints no report" with scenarios {
