@@ -281,7 +281,7 @@ pub fn Ledger.repay(edit self, amount: Amount) -> List<Amount> {
   held = @holdings()
   @deposit(firm, amount)
   var unused = amount
-  for done, destination in @destinations() {
+  for done in 0..@asset_count + 1 {
     invariant @has_taken_in(before, amount) and @has_favored_clients(before)
     invariant @shares[firm].paid_in == before.shares[firm].paid_in + amount
     invariant @shares[firm].has_same_payouts(before.shares[firm])
@@ -295,7 +295,7 @@ pub fn Ledger.repay(edit self, amount: Amount) -> List<Amount> {
       }
     }
 
-    unused -= @make_good(destination, unused)
+    unused -= @make_good(destination_at(done), unused)
   }
 
   List.filled_by(held.size, owner => @shares[owner].in_account - held[owner])
